@@ -1,0 +1,132 @@
+// Square grids of dots, each packed into one word, and the eight ways to turn or mirror them.
+
+// The cell in row r and column c is bit 8 * r + c, whatever the size of the grid. Row 0 is the top,
+// and column 0 is the left.
+pub type Dots = u64
+
+// Every 2 by 2 grid is its own mirror image, and a 7 by 7 has too many patterns to walk to the end.
+pub type Width = Int where 3 <= it <= 6, "must be from 3 to 6"
+
+// 0 to 3 are that many quarter turns clockwise. 4 to 7 mirror left and right first, and then turn.
+pub type Orientation = Int where 0 <= it < orientation_count
+
+pub const orientation_count = 8
+pub const row_stride = 8
+
+// Returns the grid that has a dot in every cell.
+pub fn all_cells(width: Width) -> Dots {
+  claim every row in 0..8 {
+    every column in 0..8 {
+      has_dot(result, row, column) == (row < width and column < width)
+    }
+  } by bits
+
+  (((u64(1) << width) - 1) *% 0x0101_0101_0101_0101) >> (row_stride * (8 - width))
+}
+
+// Whether there's no dot outside the grid.
+pub fn fits(dots: Dots, width: Width) -> Bool { dots & ~all_cells(width) == 0 }
+
+pub fn has_dot(dots: Dots, row: Int, column: Int) -> Bool {
+  require 0 <= row < 8, 0 <= column < 8
+
+  (dots >> (row_stride * row + column)) & 1 == 1
+}
+
+// Counts the cells that have a dot in one grid and not in the other.
+pub inline fn distance(a: Dots, b: Dots) -> Int { (a ^ b).count_ones() }
+
+// Returns the form that a grid takes when it lies in this orientation.
+pub inline fn orient(dots: Dots, width: Width, orientation: Orientation) -> Dots {
+  match orientation {
+    0 => dots
+    1 => mirror(transpose(dots), width)
+    2 => mirror(flip(dots, width), width)
+    3 => flip(transpose(dots), width)
+    4 => mirror(dots, width)
+    5 => mirror(flip(transpose(dots), width), width)
+    6 => flip(dots, width)
+    else => transpose(dots)
+  }
+}
+
+// Swaps left and right.
+inline fn mirror(dots: Dots, width: Width) -> Dots {
+  dots.reverse_bits().swap_bytes() >> (8 - width)
+}
+
+// Swaps top and bottom.
+inline fn flip(dots: Dots, width: Width) -> Dots { dots.swap_bytes() >> (row_stride * (8 - width)) }
+
+// Swaps rows and columns, first within blocks of 2 by 2, then 4 by 4, and then 8 by 8.
+inline fn transpose(dots: Dots) -> Dots {
+  twos = swap_bits(dots, 0x00aa_00aa_00aa_00aa, 7)
+  fours = swap_bits(twos, 0x0000_cccc_0000_cccc, 14)
+  swap_bits(fours, 0x0000_0000_f0f0_f0f0, 28)
+}
+
+// Swaps each bit in the mask with the one that's `gap` places above it.
+inline fn swap_bits(dots: Dots, mask: u64, gap: Int) -> Dots {
+  require 0 <= gap < 64
+
+  different = (dots ^ (dots >> gap)) & mask
+  dots ^ different ^ (different <<% gap)
+}
+
+// The bit tricks do what Orientation's comment says, a cell at a time.
+pub proof fn orient_turns_and_mirrors(dots: Dots, width: Width, orientation: Orientation) {
+  require fits(dots, width)
+  claim fits(orient(dots, width, orientation), width) by bits
+  claim every row in 0..6 {
+    every column in 0..6 {
+      if row < width and column < width {
+        has_dot(orient(dots, width, orientation), row, column) == match orientation {
+          0 => has_dot(dots, row, column)
+          4 => has_dot(dots, row, width - 1 - column)
+          else => has_dot(orient(dots, width, orientation - 1), width - 1 - column, row)
+        }
+      }
+    }
+  } by bits
+}
+
+// Turning or mirroring two grids alike leaves them as far apart as they were.
+pub proof fn orient_keeps_distance(a: Dots, b: Dots, width: Width, orientation: Orientation) {
+  require fits(a, width), fits(b, width)
+  claim distance(orient(a, width, orientation), orient(b, width, orientation)) == distance(a, b)
+
+  prove orient(a, width, orientation) ^ orient(b, width, orientation)
+    == orient(a ^ b, width, orientation) by bits
+
+  orient_keeps_count(a ^ b, width, orientation)
+}
+
+proof fn orient_keeps_count(dots: Dots, width: Width, orientation: Orientation) {
+  require fits(dots, width)
+  claim orient(dots, width, orientation).count_ones() == dots.count_ones() by { cases orientation }
+
+  transpose_keeps_count(dots, width)
+  flip_keeps_count(dots, width)
+  flip_keeps_count(transpose(dots), width)
+  mirror_keeps_count(dots, width)
+  mirror_keeps_count(transpose(dots), width)
+  mirror_keeps_count(flip(dots, width), width)
+  mirror_keeps_count(flip(transpose(dots), width), width)
+}
+
+proof fn transpose_keeps_count(dots: Dots, width: Width) {
+  require fits(dots, width)
+  claim fits(transpose(dots), width) by bits
+  claim transpose(dots).count_ones() == dots.count_ones()
+}
+
+proof fn flip_keeps_count(dots: Dots, width: Width) {
+  require fits(dots, width)
+  claim fits(flip(dots, width), width) by bits
+  claim flip(dots, width).count_ones() == dots.count_ones() by { cases width }
+}
+
+proof fn mirror_keeps_count(dots: Dots, width: Width) {
+  require fits(dots, width)
+  claim mirror(dots, width).count_ones() == dots.count_ones() by { cases width }
+}
