@@ -1,4 +1,7 @@
 // Square grids of dots, each packed into one word, and the eight ways to turn or mirror them.
+part proofs/grid
+
+import lemmas
 
 // The cell in row r and column c is bit 8 * r + c, whatever the size of the grid. Row 0 is the top,
 // and column 0 is the left.
@@ -9,6 +12,9 @@ pub type Width = Int where 3 <= it <= 6, "must be from 3 to 6"
 
 // 0 to 3 are that many quarter turns clockwise. 4 to 7 mirror left and right first, and then turn.
 pub type Orientation = Int where 0 <= it < orientation_count
+
+// A grid in each orientation, starting with the upright one.
+pub type Forms = [Dots; orientation_count]
 
 pub const orientation_count = 8
 pub const row_stride = 8
@@ -48,6 +54,14 @@ pub inline fn orient(dots: Dots, width: Width, orientation: Orientation) -> Dots
     6 => flip(dots, width)
     else => transpose(dots)
   }
+}
+
+pub inline fn all_forms(dots: Dots, width: Width) -> Forms {
+  claim every orientation in 0..8 { result[orientation] == orient(dots, width, orientation) }
+
+  var forms = [dots; orientation_count]
+  for orientation in 1..orientation_count { forms[orientation] = orient(dots, width, orientation) }
+  forms
 }
 
 // Swaps left and right.
@@ -90,43 +104,28 @@ pub proof fn orient_turns_and_mirrors(dots: Dots, width: Width, orientation: Ori
   } by bits
 }
 
-// Turning or mirroring two grids alike leaves them as far apart as they were.
-pub proof fn orient_keeps_distance(a: Dots, b: Dots, width: Width, orientation: Orientation) {
+// Returns how a grid in orientation `other` lies once the table is turned to make `base` upright.
+pub spec fn relative(base: Orientation, other: Orientation) -> Orientation {
+  claim (result == 0) == (base == other)
+
+  turns = if base < 4 { 8 + other - base } else { 8 + base - other }
+  turns % 4 + if (base < 4) == (other < 4) { 0 } else { 4 }
+}
+
+// The distance between any two forms is the distance from an upright grid to some other form.
+pub proof fn turned_together(
+  a: Dots,
+  base: Orientation,
+  b: Dots,
+  other: Orientation,
+  width: Width,
+) {
   require fits(a, width), fits(b, width)
-  claim distance(orient(a, width, orientation), orient(b, width, orientation)) == distance(a, b)
+  claim distance(orient(a, width, base), orient(b, width, other))
+    == distance(a, orient(b, width, relative(base, other)))
 
-  prove orient(a, width, orientation) ^ orient(b, width, orientation)
-    == orient(a ^ b, width, orientation) by bits
-
-  orient_keeps_count(a ^ b, width, orientation)
-}
-
-proof fn orient_keeps_count(dots: Dots, width: Width, orientation: Orientation) {
-  require fits(dots, width)
-  claim orient(dots, width, orientation).count_ones() == dots.count_ones() by { cases orientation }
-
-  transpose_keeps_count(dots, width)
-  flip_keeps_count(dots, width)
-  flip_keeps_count(transpose(dots), width)
-  mirror_keeps_count(dots, width)
-  mirror_keeps_count(transpose(dots), width)
-  mirror_keeps_count(flip(dots, width), width)
-  mirror_keeps_count(flip(transpose(dots), width), width)
-}
-
-proof fn transpose_keeps_count(dots: Dots, width: Width) {
-  require fits(dots, width)
-  claim fits(transpose(dots), width) by bits
-  claim transpose(dots).count_ones() == dots.count_ones()
-}
-
-proof fn flip_keeps_count(dots: Dots, width: Width) {
-  require fits(dots, width)
-  claim fits(flip(dots, width), width) by bits
-  claim flip(dots, width).count_ones() == dots.count_ones() by { cases width }
-}
-
-proof fn mirror_keeps_count(dots: Dots, width: Width) {
-  require fits(dots, width)
-  claim mirror(dots, width).count_ones() == dots.count_ones() by { cases width }
+  spec seen = orient(b, width, relative(base, other))
+  orient_turns_and_mirrors(b, width, relative(base, other))
+  relative_turns_back(b, seen, base, other, width)
+  orient_keeps_distance(a, seen, width, base)
 }

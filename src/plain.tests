@@ -56,3 +56,9 @@ fn grid_where(width: Int, has_dot: fn(Int, Int) -> Bool) -> u64 {
 
   dots
 }
+
+// The spec's test for keeping a grid. `kept` lists every form of the faces that are already kept.
+pub fn is_keepable(dots: u64, kept: [u64], width: Int, spacing: Int) -> Bool {
+  kept.all(form => differences(dots, form, width) >= spacing)
+    and forms(dots, width)[1..].all(form => differences(dots, form, width) >= spacing)
+}

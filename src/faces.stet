@@ -1,0 +1,122 @@
+// A set of faces that are all far enough apart.
+import ./grid { Dots, Forms, Width, distance, fits, orient, orientation_count }
+
+// The fewest places in which any two forms may differ.
+pub type Spacing = Int where it >= 1, "must be at least 1"
+
+pub type FaceSet {
+  pub readonly width: Width,
+  pub readonly spacing: Spacing,
+  pub readonly faces: List<Forms>,
+}
+  claim every face in @faces { is_face(face, @width) }
+  // Any two forms are far enough apart, whether they belong to one face or to two.
+  claim every face in @faces { is_self_apart(face, @spacing) }
+  claim every i in 0..@faces.size {
+    every j in 0..i { are_apart(@faces[i], @faces[j], @spacing) }
+  }
+
+spec fn is_face(face: Forms, width: Width) -> Bool {
+  fits(face[0], width) and every p in 0..8 { face[p] == orient(face[0], width, p) }
+}
+
+spec fn is_self_apart(face: Forms, spacing: Int) -> Bool {
+  every p in 0..8 {
+    every q in 0..8 { p == q or distance(face[p], face[q]) >= spacing }
+  }
+}
+
+spec fn are_apart(a: Forms, b: Forms, spacing: Int) -> Bool {
+  every p in 0..8 {
+    every q in 0..8 { distance(a[p], b[q]) >= spacing }
+  }
+}
+
+pub fn FaceSet.new(width: Width, spacing: Spacing) -> FaceSet {
+  FaceSet { width, spacing, faces: [] }
+}
+
+// Keeps the candidate if it's far enough from its own other forms, and from every form in the set.
+pub fn FaceSet.offer(edit self, candidate: Dots) -> Bool {
+  require fits(candidate, @width)
+  claim result
+    == (is_lopsided(candidate, @width, @spacing) and is_clear_of(candidate, old @faces, @spacing))
+  claim @faces == if result { old @faces + [grid.all_forms(candidate, @width)] } else { old @faces }
+
+  if not is_lopsided(candidate, @width, @spacing) { return false }
+  if not is_clear_of(candidate, @faces, @spacing) { return false }
+
+  face = grid.all_forms(candidate, @width)
+  proof upright_decides_own(face, @width, @spacing)
+  prove every kept in @faces { are_apart(face, kept, @spacing) } by {
+    upright_decides(face, kept, @width, @spacing)
+  }
+
+  @faces.push(face)
+  true
+}
+
+// Whether a grid is far enough from its own turned and mirrored forms.
+pub inline fn is_lopsided(dots: Dots, width: Width, spacing: Spacing) -> Bool {
+  claim result == every p in 1..8 { distance(dots, orient(dots, width, p)) >= spacing }
+
+  for orientation in 1..orientation_count {
+    if distance(dots, orient(dots, width, orientation)) < spacing { return false }
+  }
+
+  true
+}
+
+// It starts from the newest face, which is the likeliest to be close to the next candidate.
+simd fn is_clear_of(dots: Dots, faces: [Forms], spacing: Spacing) -> Bool {
+  claim result == every face in faces {
+    every form in face { distance(dots, form) >= spacing }
+  }
+
+  for face in reverse faces {
+    for form in face {
+      if distance(dots, form) < spacing { return false }
+    }
+  }
+
+  true
+}
+
+// Only the upright candidate is compared with anything. That's enough, since any two forms can be
+// turned together until one of them is upright.
+proof fn upright_decides(face: Forms, kept: Forms, width: Width, spacing: Int) {
+  require is_face(face, width), is_face(kept, width)
+  require every q in 0..8 { distance(face[0], kept[q]) >= spacing }
+  claim are_apart(face, kept, spacing)
+
+  prove every p in 0..8 {
+    every q in 0..8 { distance(face[p], kept[q]) >= spacing }
+  } by {
+    forms_turn_together(face, p, kept, q, width)
+  }
+}
+
+proof fn upright_decides_own(face: Forms, width: Width, spacing: Int) {
+  require is_face(face, width)
+  require every q in 1..8 { distance(face[0], face[q]) >= spacing }
+  claim is_self_apart(face, spacing)
+
+  prove every p in 0..8 {
+    every q in 0..8 { p == q or distance(face[p], face[q]) >= spacing }
+  } by {
+    forms_turn_together(face, p, face, q, width)
+  }
+}
+
+proof fn forms_turn_together(
+  a: Forms,
+  p: grid.Orientation,
+  b: Forms,
+  q: grid.Orientation,
+  width: Width,
+) {
+  require is_face(a, width), is_face(b, width)
+  claim distance(a[p], b[q]) == distance(a[0], b[grid.relative(p, q)])
+
+  grid.turned_together(a[0], p, b[0], q, width)
+}
