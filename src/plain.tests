@@ -62,3 +62,18 @@ pub fn is_keepable(dots: u64, kept: [u64], width: Int, spacing: Int) -> Bool {
   kept.all(form => differences(dots, form, width) >= spacing)
     and forms(dots, width)[1..].all(form => differences(dots, form, width) >= spacing)
 }
+
+// Tries every grid in order until it has enough. Returns the faces, and how many grids it tried.
+pub fn walk(width: Int, spacing: Int, wanted: Int) -> (List<u64>, Int) {
+  var faces = List<u64>(), kept = List<u64>(), tried = 0
+  while faces.size < wanted and tried < 1 << (width * width) {
+    dots = numbered(u64(tried), width)
+    tried += 1
+    if is_keepable(dots, kept, width, spacing) {
+      faces.push(dots)
+      kept.append(forms(dots, width))
+    }
+  }
+
+  (faces, tried)
+}

@@ -41,13 +41,15 @@ pub inline fn any_survivor(
 // together, a step at a time, and each joins in when its reach is the number of steps that are
 // left. So a form costs a few instructions, however many grids it rules out.
 simd fn mark_too_close(base: Dots, faces: [Forms], spacing: Int) -> Marks {
-  var seeds = [[u64(0); row_patterns]; max_free_cells], longest_reach = -1
+  // A form that's out of reach goes in an extra layer that's never read, which saves a branch that
+  // would be hard to predict.
+  var seeds = [[u64(0); row_patterns]; max_free_cells + 1], longest_reach = -1
   for face in faces {
     for form in face {
       reach = spacing - 1 - distance(base, form & ~top_rows)
       if reach >= max_free_cells { return [u64.max_value(); row_patterns] }
-      if reach < 0 { continue }
-      seeds[reach][Int((form >> row_stride) & row_mask)] |= u64(1) << Int(form & row_mask)
+      layer = max(reach + 1, 0)
+      seeds[layer][Int((form >> row_stride) & row_mask)] |= u64(1) << Int(form & row_mask)
       longest_reach = max(longest_reach, reach)
     }
   }
@@ -55,7 +57,7 @@ simd fn mark_too_close(base: Dots, faces: [Forms], spacing: Int) -> Marks {
   var marks = [u64(0); row_patterns]
   for reach in reverse 0..longest_reach + 1 {
     if reach < longest_reach { marks = grown(marks) }
-    for second in 0..row_patterns { marks[second] |= seeds[reach][second] }
+    for second in 0..row_patterns { marks[second] |= seeds[reach + 1][second] }
   }
 
   marks
