@@ -1,0 +1,68 @@
+import ./dice { deal }
+import ./plain
+import ./search
+
+fn small_dice() -> Dice { deal(search.find_faces(4, 4, 12), 3, 4) }
+
+// Whether a count is within five standard deviations of what its chance predicts.
+fn is_likely(count: Int, tries: Int, chance: F64) -> Bool {
+  (F64(count) - F64(tries) * chance).abs() <= 5.0 * (F64(tries) * chance * (1.0 - chance)).sqrt()
+}
+
+test "the tally matches a plain count of the same throws" {
+  dice = small_dice()
+  dirt = Dirt { crumbs: 20.0, smudges: 15.0 }
+  count = each(0, 1, 255, 257, 5000)
+  var expected = Tally {}.by_wrong_dots
+  for index in 0..count {
+    throw = throw_once(dice, dirt, 9, index)
+    column = match dice.read(throw.seen) {
+      none => 1
+      some(read) if read == throw.landing => 0
+      some(read) if (read.die, read.face) == (throw.landing.die, throw.landing.face) => 2
+      else => 3
+    }
+
+    expected[plain.differences(throw.seen, dice.dots(throw.landing), 4)][column] += 1
+  }
+
+  tally = simulate_throws(dice, dirt, count, 9)
+  expect tally.by_wrong_dots == expected
+  expect tally.totals()[..].sum() == count
+  if count == 5000 { expect tally.totals().all(total => total > 0) }
+}
+
+test "crumbs only add dots, and smudges only hide them" (seed: u64) {
+  dice = small_dice()
+  clean = throw_once(dice, Dirt { crumbs: 0.0, smudges: 0.0 }, seed, 0)
+  expect clean.seen == clean.clean and clean.outcome() == :right
+  expect throw_once(dice, Dirt { crumbs: 100.0, smudges: 0.0 }, seed, 0).seen == 0x0f0f_0f0f
+  expect throw_once(dice, Dirt { crumbs: 0.0, smudges: 100.0 }, seed, 0).seen == 0
+}
+
+test "each cell is picked as often as its chance says, whatever its neighbor does" {
+  percent = each(0.5, 4.0, 50.0, 87.5, 99.0)
+  var rng = random.new(1), picks = [0; 64], pairs = 0
+  for _ in 0..20_000 {
+    picked = scatter(edit rng, 0x1f1f, percent)
+    for bit in 0..64 { picks[bit] += Int((picked >> bit) & 1) }
+    if picked & 3 == 3 { pairs += 1 }
+  }
+
+  chance = percent / 100.0
+  for bit, count in picks {
+    expect is_likely(count, 20_000, if bit < 16 and bit % 8 < 5 { chance } else { 0.0 })
+  }
+
+  expect is_likely(pairs, 20_000, chance * chance)
+}
+
+test "every die, face and orientation comes up about as often" {
+  dice = small_dice()
+  var landings = Map<Landing, Int>()
+  for index in 0..20_000 {
+    landings.increment(throw_once(dice, Dirt { crumbs: 0.0, smudges: 0.0 }, 1, index).landing)
+  }
+
+  expect landings.size == 96 and landings.all((_, count) => is_likely(count, 20_000, 1.0 / 96.0))
+}
