@@ -10,13 +10,20 @@ import ./faces { Spacing }
 import ./grid { Width }
 import ./report
 import ./search
+import ./throws { Dirt, Percent, simulate_throws }
+
+type ThrowCount = Int where it >= 0, "can't be negative"
 
 // Designs dot patterns for dice that a glass table reads from underneath.
 data Options {
-  grid: Width = 5,        // cells along each side of a face, from 3 to 6
-  distance: Spacing = 7,  // the fewest places in which any two faces may differ
-  dice: Count = 5,        // how many dice to design
-  faces: Count = 6,       // faces on each die
+  grid: Width = 5,               // cells along each side of a face, from 3 to 6
+  distance: Spacing = 7,         // the fewest places in which any two faces may differ
+  dice: Count = 5,               // how many dice to design
+  faces: Count = 6,              // faces on each die
+  throws: ThrowCount = 100_000,  // how many throws to simulate, or 0 for none
+  crumbs: Percent = 4.0,         // the percentage of empty cells that gain a dot
+  smudges: Percent = 4.0,        // the percentage of dots that are hidden
+  seed: u64 = 1,                 // the same seed gives the same throws
 } where dice.checked_mul(faces) is not none, "--dice times --faces is too large to count"
 
 Options is cli.Cli
@@ -29,7 +36,14 @@ fn main() -> u8 {
     return io.report(1, "glass-dice: {system.unquoted_line(message)}")
   }
 
-  io.write_stdout(report.describe_design(dice) + drawing.draw_dice(dice)) catch e {
+  var output = report.describe_design(dice) + drawing.draw_dice(dice)
+  if options.throws > 0 {
+    dirt = Dirt { crumbs: options.crumbs, smudges: options.smudges }
+    tally = simulate_throws(dice, dirt, options.throws, options.seed)
+    output.add(report.describe_throws(tally, dirt, options.seed))
+  }
+
+  io.write_stdout(output) catch e {
     return io.report(3, "glass-dice: the output is incomplete: {e}")
   }
 

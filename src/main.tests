@@ -24,8 +24,36 @@ const small_design = """
 
 test "it describes the design and draws each face" with scenarios {
   with_tool(() => {
-    expect run_command("--grid 3 --distance 1 --dice 1 --faces 8")
+    expect run_command("--grid 3 --distance 1 --dice 1 --faces 8 --throws 0")
       == CommandResult { stdout: small_design }
+  })
+}
+
+const small_report = """
+
+  200 throws with seed 1. Crumbs lie on 15% of empty cells, and smudges hide 12.5% of dots.
+
+  wrong dots  throws   right  refused  mistaken turn  mistaken face
+           0      16      16        0              0              0
+           1      50      50        0              0              0
+           2      63       0       63              0              0
+           3      31       0       30              0              1
+           4      28       0       28              0              0
+           5      11       0       11              0              0
+           6       1       0        1              0              0
+         all     200      66      133              0              1
+                      33.00%   66.50%          0.00%          0.50%
+
+  """
+
+test "the report follows the drawings, and depends on the seed" with scenarios {
+  with_tool(() => {
+    design = "--grid 4 --distance 4 --dice 1 --faces 2"
+    drawings = run_command("{design} --throws 0").stdout
+    dirty = "{design} --throws 200 --crumbs 15 --smudges 12.5"
+    expect run_command(dirty) == CommandResult { stdout: drawings + small_report }
+    expect run_command("{dirty} --seed 2").stdout.replace("seed 2", "seed 1")
+      != drawings + small_report
   })
 }
 
@@ -37,7 +65,7 @@ test "too few faces are reported, and nothing is drawn" with scenarios {
         + "Try a smaller --distance, a larger --grid or fewer --dice.\n",
     }
 
-    expect run_command("--grid 4 --distance 5 --dice 4 --faces 4").exit_code == 0
+    expect run_command("--grid 4 --distance 5 --dice 4 --faces 4 --throws 9").exit_code == 0
   })
 }
 
@@ -48,6 +76,9 @@ test "an option that's out of range is refused" with scenarios {
     ("--distance 0", "--distance: must be at least 1"),
     ("--dice 0", "--dice: must be at least 1"),
     ("--faces 0", "--faces: must be at least 1"),
+    ("--throws -1", "--throws: can't be negative"),
+    ("--crumbs 100.5", "--crumbs: must be from 0 to 100"),
+    ("--smudges -1", "--smudges: must be from 0 to 100"),
     ("--dice 9223372036854775807", "--dice times --faces is too large to count"),
   )
   with_tool(() => {

@@ -1,7 +1,9 @@
-// Words what the search found.
+// Words what the search found, and how the throws were read.
+import unicode
 import ./dice { Dice, TooFewFaces, tolerance }
 import ./grid { Width }
 import ./search
+import ./throws { Counts, Dirt, Tally }
 
 pub fn describe_design(dice: Dice) -> Text {
   set = dice.set
@@ -20,6 +22,44 @@ pub fn describe_shortage(shortage: TooFewFaces, width: Width) -> Text {
     + "{shortage.found.with_commas()}, and the dice need {shortage.wanted.with_commas()}. "
     + "Try a smaller --distance, a larger --grid or fewer --dice."
 }
+
+// Has a row for each number of wrong dots that came up.
+pub fn describe_throws(tally: Tally, dirt: Dirt, seed: u64) -> Text {
+  totals = tally.totals()
+  throw_count = totals[..].sum()
+  var rows: List<List<Text>> = [
+    ["wrong dots", "throws", "right", "refused", "mistaken turn", "mistaken face"],
+  ]
+  for wrong_dots, counts in tally.by_wrong_dots {
+    if counts.any(count => count > 0) { rows.push(row_of("{wrong_dots}", counts)) }
+  }
+
+  rows.push(row_of("all", totals))
+  rows.push(["", ""] + totals[..].map(count => share(count, throw_count)))
+  """
+
+    {counted(throw_count, "throw", "throws")} with seed {seed}. Crumbs lie on {dirt.crumbs}% of empty cells, and smudges hide {dirt.smudges}% of dots.
+
+    {unicode.format_table(rows, [unicode.Align.right; 6])}
+    """
+}
+
+fn row_of(label: Str, counts: Counts) -> List<Text> {
+  ["{label}", counts[..].sum().with_commas()] + counts[..].map(count => count.with_commas())
+}
+
+// It never rounds a rare mistake down to 0%, or a nearly perfect score up to 100%.
+fn share(part: Int, whole: Int) -> Text {
+  require 0 <= part <= whole, whole > 0
+
+  percent = (100.0 * F64(part) / F64(whole)).to_fixed(2)
+  if percent == "0.00" and part > 0 { return "<0.01%" }
+  if percent == "100.00" and part < whole { return ">99.99%" }
+  "{percent}%"
+}
+
+expect share(0, 7) == "0.00%" and share(1, 3) == "33.33%" and share(7, 7) == "100.00%"
+expect share(1, 100_000) == "<0.01%" and share(99_999, 100_000) == ">99.99%"
 
 fn counted(count: Int, one: Str, many: Str) -> Text {
   "{count.with_commas()} {if count == 1 { one } else { many }}"

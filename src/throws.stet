@@ -21,7 +21,7 @@ pub type Counts = [Int; 4]
 pub data Tally { by_wrong_dots: [Counts; 65] = [[0; 4]; 65] }
 
 // Each throw has a generator of its own, so a seed gives the same tally on any number of cores.
-pub fn simulate_throws(dice: Dice, dirt: Dirt, count: Size, seed: u64) -> Tally {
+pub fn simulate_throws(dice: Dice, dirt: Dirt, count: Int, seed: u64) -> Tally {
   parallel.fold(
     count,
     256,
