@@ -10,6 +10,7 @@ import ./faces { Spacing }
 import ./grid { Width }
 import ./report
 import ./search
+import ./sheet
 import ./throws { Dirt, Percent, simulate_throws }
 
 type ThrowCount = Int where it >= 0, "can't be negative"
@@ -24,6 +25,7 @@ data Options {
   crumbs: Percent = 4.0,         // the percentage of empty cells that gain a dot
   smudges: Percent = 4.0,        // the percentage of dots that are hidden
   seed: u64 = 1,                 // the same seed gives the same throws
+  svg: cli.File?,                // also draw the dice in this file, for printing
 } where dice.checked_mul(faces) is not none, "--dice times --faces is too large to count"
 
 Options is cli.Cli
@@ -34,6 +36,12 @@ fn main() -> u8 {
   dice = deal(set, options.dice, options.faces) catch shortage {
     message = report.describe_shortage(shortage, options.grid)
     return io.report(1, "glass-dice: {system.unquoted_line(message)}")
+  }
+
+  if options.svg is some(file) {
+    io.save(file.path(), sheet.draw_sheet(dice).text()) catch e {
+      return io.report(3, "glass-dice: couldn't save the sheet: {e}")
+    }
   }
 
   var output = report.describe_design(dice) + drawing.draw_dice(dice)

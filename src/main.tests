@@ -1,5 +1,5 @@
 // These tests run the real main on a simulated machine.
-import server/scenarios { CommandResult, run_command }
+import server/scenarios { CommandResult, read_file, run_command }
 
 fn with_tool(scene: fn()) { scenarios.run(main, autostart: false, scene) }
 
@@ -57,14 +57,40 @@ test "the report follows the drawings, and depends on the seed" with scenarios {
   })
 }
 
+const small_sheet = """
+  <svg xmlns="http://www.w3.org/2000/svg" width="42mm" height="28mm" viewBox="0 0 42 28" font-family="sans-serif" font-size="3.5">
+  <rect width="42" height="28" fill="white"/>
+  <text x='6' y='15'>Die 1</text>
+  <g transform="translate(20 6)">
+  <rect width="16" height="16" rx="2" fill="none" stroke="gray" stroke-width="0.3"/>
+  <circle cx='4' cy='4' r='1.5'/><circle cx='8' cy='4' r='1.5'/>
+  <text x="8" y="20" text-anchor="middle">1</text>
+  </g>
+  </svg>
+
+  """
+
+test "--svg saves a sheet as well, or says why it couldn't" with scenarios {
+  with_tool(() => {
+    design = "--grid 3 --distance 1 --dice 1 --faces 1 --throws 0"
+    expect run_command("{design} --svg dice.svg") == run_command(design)
+    expect read_file("dice.svg") == small_sheet
+    expect run_command("{design} --svg missing/dice.svg") == CommandResult {
+      exit_code: 3,
+      stderr: "glass-dice: couldn't save the sheet: \"missing/dice.svg\": no such file or folder\n",
+    }
+  })
+}
+
 test "too few faces are reported, and nothing is drawn" with scenarios {
   with_tool(() => {
-    expect run_command("--grid 4 --distance 5 --dice 3") == CommandResult {
+    expect run_command("--grid 4 --distance 5 --dice 3 --svg dice.svg") == CommandResult {
       exit_code: 1,
       stderr: "glass-dice: too few faces: the 65,536 grids of 4 by 4 yield 16, and the dice need 18. "
         + "Try a smaller --distance, a larger --grid or fewer --dice.\n",
     }
 
+    expect read_file("dice.svg") is none
     expect run_command("--grid 4 --distance 5 --dice 4 --faces 4 --throws 9").exit_code == 0
   })
 }
