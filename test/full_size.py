@@ -1,0 +1,89 @@
+#!/usr/bin/env python3
+"""Runs the built program at full size, and checks the rules on what it draws and reports."""
+import itertools
+import math
+import os
+import re
+import subprocess
+import xml.etree.ElementTree as xml
+
+SVG = "{http://www.w3.org/2000/svg}"
+
+
+def run(arguments, exit_code=0):
+    command = [os.environ["PROGRAM"], *arguments.split()]
+    done = subprocess.run(command, capture_output=True, encoding="utf-8", timeout=50)
+    assert done.returncode == exit_code, (arguments, done.returncode, done.stderr)
+    return done
+
+
+def printed_faces(output, width):
+    """Returns each face in the terminal drawing as a set of (row, column), die by die."""
+    lines = [line.split() for line in output.splitlines() if "●" in line or "·" in line]
+    return [
+        frozenset(
+            (row, column)
+            for row, column in itertools.product(range(width), repeat=2)
+            if lines[top + row][left + column] == "●"
+        )
+        for top in range(0, len(lines), width)
+        for left in range(0, len(lines[top]), width)
+    ]
+
+
+def sheet_faces(path):
+    return [
+        frozenset(
+            (int(dot.get("cy")) // 4 - 1, int(dot.get("cx")) // 4 - 1)
+            for dot in face.iter(SVG + "circle")
+        )
+        for face in xml.parse(path).iter(SVG + "g")
+    ]
+
+
+def forms(face, width):
+    for form in (face, {(row, width - 1 - column) for row, column in face}):
+        for _ in range(4):
+            yield form
+            form = {(column, width - 1 - row) for row, column in form}
+
+
+def check_report(output, width, distance, throws, chance):
+    rows = [
+        [int(cell.replace(",", "")) for cell in line.split()]
+        for line in output.split("mistaken face\n")[1].splitlines()[:-2]
+    ]
+    assert sum(row[1] for row in rows) == throws
+    for wrong_dots, count, right, refused, wrong_turn, wrong_face in rows:
+        assert count == right + refused + wrong_turn + wrong_face
+        assert right == (count if 2 * wrong_dots < distance else 0)
+
+        # Crumbs and smudges are equally likely here, so the number of wrong dots is binomial.
+        cells = width * width
+        expected = throws * math.comb(cells, wrong_dots) * chance**wrong_dots
+        expected *= (1 - chance) ** (cells - wrong_dots)
+        assert abs(count - expected) <= 5 * math.sqrt(expected) + 2, (wrong_dots, count, expected)
+
+
+def check_design(width, distance, dice, faces_per_die, throws):
+    output = run(
+        f"--grid {width} --distance {distance} --dice {dice} --faces {faces_per_die}"
+        f" --throws {throws} --crumbs 10 --smudges 10 --svg dice.svg"
+    ).stdout
+    faces = printed_faces(output, width)
+    assert len(faces) == dice * faces_per_die
+    assert sheet_faces("dice.svg") == faces
+
+    every_form = [form for face in faces for form in forms(face, width)]
+    assert min(len(a ^ b) for a, b in itertools.combinations(every_form, 2)) >= distance
+    check_report(output, width, distance, throws, 0.1)
+    return re.search(r"Walked ([\d,]+)", output)[1]
+
+
+# These walk lengths and face counts come from a separate program, which tried every grid.
+assert check_design(5, 8, dice=23, faces_per_die=4, throws=100_000) == "20,345,018"
+assert check_design(6, 16, dice=1, faces_per_die=9, throws=1_000_000) == "8,549,140,822"
+
+shortage = run("--grid 6 --distance 16", exit_code=1)
+assert shortage.stdout == ""
+assert "the 68,719,476,736 grids of 6 by 6 yield 9, and the dice need 30" in shortage.stderr
