@@ -94,6 +94,8 @@ pub proof fn mistakes_need_heavy_dirt(dice: Dice, landing: Landing, seen: Dots) 
 
   if dice.read(seen) is some(answer) and answer != landing {
     landings_are_apart(dice, answer, landing)
+
+    // The reading is close to the answer, so it has to be far from the true landing.
     no_shortcut(dice.dots(answer), seen, dice.dots(landing))
   }
 }

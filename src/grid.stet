@@ -1,8 +1,6 @@
 // Square grids of dots, each packed into one word, and the eight ways to turn or mirror them.
 part proofs/grid
 
-import lemmas
-
 // The cell in row r and column c is bit 8 * r + c, whatever the size of the grid. Row 0 is the top,
 // and column 0 is the left.
 pub type Dots = u64

@@ -39,7 +39,7 @@ proof fn flip_keeps_count(dots: Dots, width: Width) {
 
 proof fn mirror_keeps_count(dots: Dots, width: Width) {
   require fits(dots, width)
-  claim mirror(dots, width).count_ones() == dots.count_ones() by { cases width }
+  claim mirror(dots, width).count_ones() == dots.count_ones()
 }
 
 proof fn relative_turns_back(
@@ -67,10 +67,15 @@ proof fn forms_turn_back(dots: Dots, base: Orientation, other: Orientation, widt
       == has_bit(form(dots, width, other), k)
   } by bits
 
-  lemmas.same_bits_are_equal(
+  same_bits_are_equal(
     form(form(dots, width, relative(base, other)), width, base),
     form(dots, width, other),
   )
+}
+
+proof fn same_bits_are_equal(a: Dots, b: Dots) {
+  require every k in 0..64 { has_bit(a, k) == has_bit(b, k) }
+  claim a == b by bits
 }
 
 // The same as `orient`, but hidden, so that a proof doesn't split into each of its cases.
