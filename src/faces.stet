@@ -1,4 +1,5 @@
 // A set of faces that are all far enough apart.
+import cpu/simd512
 import ./grid { Dots, Forms, Width, distance, fits, orient, orientation_count }
 
 // The fewest places in which any two forms may differ.
@@ -54,6 +55,23 @@ pub fn FaceSet.offer(edit self, candidate: Dots) -> Bool {
 
   @faces.push(face)
   true
+}
+
+// Whether any form of any face is at most `radius` from a grid.
+pub simd fn FaceSet.has_form_near(self, dots: Dots, radius: Int) -> Bool {
+  simd512.enable()
+  var nearest = [u64.max_value(); orientation_count]
+  for face in @faces {
+    for p in 0..orientation_count { nearest[p] = min(nearest[p], u64(distance(dots, face[p]))) }
+  }
+
+  var found: u8 = 0
+  limit = u64(radius)
+  for p in 0..orientation_count {
+    found |= if nearest[p] <= limit { u8(1) << p } else { 0 }
+  }
+
+  found != 0
 }
 
 // Whether a grid is far enough from its own turned and mirrored forms.

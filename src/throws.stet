@@ -1,8 +1,12 @@
 // Simulates throws on dirty glass, and counts how they were read.
+import masks
 import parallel
 import random { Rng }
-import ./dice { Dice, Landing }
+import cpu/simd512
+import ./dice { Dice, Landing, tolerance }
+import ./faces { FaceSet }
 import ./grid { Dots, distance, orientation_count }
+import ./rolls { Batch, Odds, batch_size }
 
 pub type Percent = F64 where 0.0 <= it <= 100.0, "must be from 0 to 100"
 
@@ -20,17 +24,75 @@ pub type Counts = [Int; 4]
 
 pub data Tally { by_wrong_dots: [Counts; 65] = [[0; 4]; 65] }
 
+// A core takes at least this many throws at a time.
+const min_share = 16 * batch_size
+const max_shares = 64
+
 // Each throw has a generator of its own, so a seed gives the same tally on any number of cores.
 pub fn simulate_throws(dice: Dice, dirt: Dirt, count: Int, seed: u64) -> Tally {
+  share = max(count.ceil_div(max_shares), min_share)
   parallel.fold(
-    count,
-    256,
+    count.ceil_div(share),
+    max_shares,
     Tally {},
-    (edit tally, index) => tally.add(throw_once(dice, dirt, seed, index)),
+    (edit tally, i) => tally.add_throws(dice, dirt, seed, i * share, min(share, count - i * share)),
     (edit tally, take later) => tally.merge(later),
   )
 }
 
+// Counts the throws from number `start` on, as adding each `throw_once` would.
+simd fn Tally.add_throws(edit self, dice: Dice, dirt: Dirt, seed: u64, start: Int, count: Int) {
+  simd512.enable()
+  crumbs = Odds.new(dirt.crumbs / 100.0)
+  smudges = Odds.new(dirt.smudges / 100.0)
+  var batch = Batch.new()
+  for first in start..start + count by batch_size {
+    size = min(batch_size, start + count - first)
+    if batch.roll(dice, crumbs, smudges, seed, first, size) {
+      @add_batch(dice.set, batch, size)
+    } else {
+      for index in first..first + size { @add(throw_once(dice, dirt, seed, index)) }
+    }
+  }
+}
+
+// Most throws don't need to be looked up. One with fewer wrong dots than half the spacing is read
+// right, and one with exactly half is refused (`Dice.read` and `dice.mistakes_need_heavy_dirt`).
+inline fn Tally.add_batch(edit self, set: FaceSet, batch: Batch, size: Int) {
+  require 0 <= size <= batch_size
+
+  half = u8(set.spacing / 2)
+  for group in 0..size.ceil_div(64) {
+    counts = batch.wrong_dots[64 * group..64 * group + 64]
+    thrown = u64.max_value() >> max(64 * group + 64 - size, 0)
+    for wrong_dots in 0..=half {
+      outcome: Outcome = if 2 * Int(wrong_dots) < set.spacing { :right } else { :refused }
+      matching = thrown & masks.bitmask_x64(k => counts[k] == wrong_dots)
+      @by_wrong_dots[wrong_dots][Int(outcome)] += matching.count_ones()
+    }
+
+    var dirtier = thrown & masks.bitmask_x64(k => counts[k] > half)
+    while dirtier != 0 {
+      throw = 64 * group + dirtier.trailing_zeros()
+      outcome = judge_dirty(set, batch.face(throw), batch.seen(throw))
+      @by_wrong_dots[batch.wrong_dots[throw]][Int(outcome)] += 1
+      dirtier &= dirtier - 1
+    }
+  }
+}
+
+// Returns the outcome of a throw that's too dirty to be read right.
+inline fn judge_dirty(set: FaceSet, face: Int, seen: Dots) -> Outcome {
+  radius = tolerance(set.spacing)
+  if not set.has_form_near(seen, radius) { return :refused }
+  if set.faces[face].any(form => distance(seen, form) <= radius) {
+    :wrong_turn
+  } else {
+    :wrong_face
+  }
+}
+
+// This defines a throw. The batches are a faster way to get the same ones.
 fn throw_once(dice: Dice, dirt: Dirt, seed: u64, index: Int) -> Throw {
   claim dice.has(result.landing) and result.clean == dice.dots(result.landing)
   claim if 2 * result.wrong_dots() < dice.set.spacing { result.outcome() == :right }

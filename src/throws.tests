@@ -9,13 +9,11 @@ fn is_likely(count: Int, tries: Int, chance: F64) -> Bool {
   (F64(count) - F64(tries) * chance).abs() <= 5.0 * (F64(tries) * chance * (1.0 - chance)).sqrt()
 }
 
-test "the tally matches a plain count of the same throws" {
-  dice = small_dice()
-  dirt = Dirt { crumbs: 20.0, smudges: 15.0 }
-  count = each(0, 1, 255, 257, 5000)
-  var expected = Tally {}.by_wrong_dots
+// Throws one at a time, and has the proved reader read every one.
+fn plain_tally(dice: Dice, dirt: Dirt, count: Int, seed: u64) -> Tally {
+  var tally = Tally {}
   for index in 0..count {
-    throw = throw_once(dice, dirt, 9, index)
+    throw = throw_once(dice, dirt, seed, index)
     column = match dice.read(throw.seen) {
       none => 1
       some(read) if read == throw.landing => 0
@@ -23,13 +21,48 @@ test "the tally matches a plain count of the same throws" {
       else => 3
     }
 
-    expected[plain.differences(throw.seen, dice.dots(throw.landing), 4)][column] += 1
+    wrong_dots = plain.differences(throw.seen, dice.dots(throw.landing), dice.set.width)
+    tally.by_wrong_dots[wrong_dots][column] += 1
   }
 
+  tally
+}
+
+test "the tally matches a plain count of the same throws" {
+  dice = small_dice()
+  dirt = Dirt { crumbs: 20.0, smudges: 15.0 }
+  count = each(0, 1, 255, 257, 5000)
   tally = simulate_throws(dice, dirt, count, 9)
-  expect tally.by_wrong_dots == expected
+  expect tally == plain_tally(dice, dirt, count, 9)
   expect tally.totals()[..].sum() == count
   if count == 5000 { expect tally.totals().all(total => total > 0) }
+}
+
+type Few = Int where 1 <= it <= 6
+type Thousandths = Int where 0 <= it <= 1000
+
+test "so does the tally for any dice, dirt and seed" (
+  spacing: Few,
+  die_count: Few,
+  faces_per_die: Few,
+  is_wide: Bool,
+  crumbs: Thousandths,
+  smudges: Thousandths,
+  seed: u64,
+) {
+  set = search.find_faces(if is_wide { 6 } else { 5 }, spacing, die_count * faces_per_die)
+  dice = deal(set, die_count, faces_per_die)
+  dirt = Dirt { crumbs: F64(crumbs) / 10.0, smudges: F64(smudges) / 10.0 }
+  expect simulate_throws(dice, dirt, 300, seed) == plain_tally(dice, dirt, 300, seed)
+}
+
+test "a draw that's rejected as biased is drawn again" {
+  seed: u64 = 0xc391_0c8d_016b_07d6
+  var rng = random.stream(seed, 0)
+  expect rng.next() == 0
+  dirt = Dirt { crumbs: each(20.0, 50.0), smudges: 15.0 }
+  expect simulate_throws(small_dice(), dirt, 300, seed)
+    == plain_tally(small_dice(), dirt, 300, seed)
 }
 
 test "crumbs only add dots, and smudges only hide them" (seed: u64) {

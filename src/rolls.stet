@@ -1,0 +1,168 @@
+// Rolls a batch of throws in vectors. Each lands and gets dirty just as in `throws.throw_once`.
+import cpu/simd512
+import ./dice { Dice }
+import ./grid { Dots, Forms }
+import ./streams { Row, Streams, lanes }
+
+pub const batch_size = 256
+const batch_rows = batch_size / lanes
+
+type RowCount = Int where 0 <= it <= batch_rows
+
+// This many digits usually settle every cell in a row of throws, so they're drawn without asking.
+const usual_digits = 9
+const extra_digits = 3
+
+// A chance from 0 to 1, as its first binary digits and the fraction that follows them.
+pub type Odds { digits: [Bool; usual_digits], rest: F64 }
+
+pub fn Odds.new(chance: F64) -> Odds {
+  var odds = Odds { digits: [false; usual_digits], rest: chance }
+  for i in 0..usual_digits { odds.digits[i] = take_digit(edit odds.rest) }
+  odds
+}
+
+inline fn take_digit(edit fraction: F64) -> Bool {
+  fraction *= 2.0
+  if fraction < 1.0 { return false }
+  fraction -= 1.0
+  true
+}
+
+pub type Batch {
+  streams: [Streams; batch_rows] = [Streams.new(0, 0); batch_rows],
+  faces: [Row; batch_rows] = [[0; lanes]; batch_rows],
+  clean: [Row; batch_rows] = [[0; lanes]; batch_rows],
+  wrong: [Row; batch_rows] = [[0; lanes]; batch_rows],
+  pub readonly wrong_dots: [u8; batch_size] = [0; batch_size],
+}
+
+pub inline fn Batch.new() -> Batch { Batch {} }
+
+// Returns the place in the set of the face that a throw landed on.
+pub inline fn Batch.face(self, throw: Size) -> Int { Int(@faces[throw / lanes][throw % lanes]) }
+
+pub inline fn Batch.seen(self, throw: Size) -> Dots {
+  @clean[throw / lanes][throw % lanes] ^ @wrong[throw / lanes][throw % lanes]
+}
+
+// Rolls `count` throws from number `first` on. Returns false in the rare case that they may not be
+// the right ones (see `Streams.below`).
+pub fn Batch.roll(
+  edit self,
+  dice: Dice,
+  crumbs: Odds,
+  smudges: Odds,
+  seed: u64,
+  first: Int,
+  count: Int,
+) -> Bool {
+  require 0 <= count <= batch_size
+
+  die_count = u32.of(dice.die_count) else return false
+  faces_per_die = u32.of(dice.faces_per_die) else return false
+  rows = count.ceil_div(lanes)
+
+  // Each stage has its own loop, so that several rows' multiplications and loads overlap.
+  @start_streams(rows, seed, first)
+  if not @land(rows, dice.set.faces, die_count, faces_per_die) { return false }
+  @get_dirty(rows, grid.all_cells(dice.set.width), crumbs, smudges)
+  true
+}
+
+simd fn Batch.start_streams(edit self, rows: RowCount, seed: u64, first: Int) {
+  simd512.enable()
+  for row in 0..rows { @streams[row] = Streams.new(seed, first + row * lanes) }
+}
+
+simd fn Batch.land(
+  edit self,
+  rows: RowCount,
+  faces: [Forms],
+  die_count: u32,
+  faces_per_die: u32,
+) -> Bool {
+  simd512.enable()
+  var margin: Row = [1; lanes], turns = [[u64(0); lanes]; batch_rows]
+  for row in 0..rows {
+    var streams = copy @streams[row]
+    die = streams.below(die_count, edit margin)
+    var face = streams.below(faces_per_die, edit margin)
+    for k in 0..lanes { face[k] = (face[k] >> 32) * u64(die_count) + (die[k] >> 32) }
+    @faces[row] = face
+    turns[row] = streams.next()
+    @streams[row] = streams
+  }
+
+  for row in 0..rows { @clean[row] = look_up(faces, @faces[row], turns[row]) }
+  not margin.has(0)
+}
+
+// The top three bits of a draw are what `Rng.below(8)` makes of it.
+inline fn look_up(faces: [Forms], places: Row, turns: Row) -> Row {
+  require every k in 0..lanes { places[k] < u64(faces.size) }
+
+  var forms: Row = [0; lanes]
+  for k in 0..lanes { forms[k] = faces[Int(places[k])][Int(turns[k] >> 61)] }
+  forms
+}
+
+simd fn Batch.get_dirty(edit self, rows: RowCount, cells: Dots, crumbs: Odds, smudges: Odds) {
+  simd512.enable()
+  for row in 0..rows {
+    var streams = copy @streams[row], empty: Row = [0; lanes], wrong: Row = [0; lanes]
+    for k in 0..lanes { empty[k] = cells & ~@clean[row][k] }
+    scatter(edit streams, empty, crumbs, true, edit wrong)
+    scatter(edit streams, @clean[row], smudges, false, edit wrong)
+    @wrong[row] = wrong
+    for k in 0..lanes { @wrong_dots[row * lanes + k] = u8(wrong[k].count_ones()) }
+  }
+}
+
+// Adds to `picked` what `throws.scatter` would pick in each lane. If more draws will follow, a lane
+// has to stop drawing as soon as its own cells are settled.
+inline fn scatter(
+  edit streams: Streams,
+  cells: Row,
+  odds: Odds,
+  more_follow: Bool,
+  edit picked: Row,
+) {
+  var unsettled = copy cells, rest = odds.rest
+  for i in 0..usual_digits {
+    settle(edit streams, odds.digits[i], more_follow, edit unsettled, edit picked)
+  }
+
+  while has_any(unsettled) {
+    for _ in 0..extra_digits {
+      settle(edit streams, take_digit(edit rest), more_follow, edit unsettled, edit picked)
+    }
+  }
+}
+
+inline fn settle(
+  edit streams: Streams,
+  digit: Bool,
+  more_follow: Bool,
+  edit unsettled: Row,
+  edit picked: Row,
+) {
+  drawn = if more_follow { streams.next_where(unsettled) } else { streams.next() }
+  if digit {
+    for k in 0..lanes {
+      picked[k] |= unsettled[k] & ~drawn[k]
+      unsettled[k] &= drawn[k]
+    }
+  } else {
+    for k in 0..lanes { unsettled[k] &= ~drawn[k] }
+  }
+}
+
+inline fn has_any(row: Row) -> Bool {
+  var found: u8 = 0
+  for k in 0..lanes {
+    found |= if row[k] != 0 { u8(1) << k } else { 0 }
+  }
+
+  found != 0
+}
