@@ -1,6 +1,10 @@
 // A set of faces that are all far enough apart.
 import cpu/simd512
 import ./grid { Dots, Forms, Width, distance, fits, orient, orientation_count }
+import ./nearby
+
+// With fewer faces, looking at all of them is quicker than using the index.
+const min_indexed_faces = 64
 
 // The fewest places in which any two forms may differ.
 pub type Spacing = Int where it >= 1, "must be at least 1"
@@ -9,6 +13,7 @@ pub type FaceSet {
   pub readonly width: Width,
   pub readonly spacing: Spacing,
   pub readonly faces: List<Forms>,
+  index: nearby.Index,
 }
   claim every face in @faces { is_face(face, @width) }
   // Any two forms are far enough apart, whether they belong to one face or to two.
@@ -34,7 +39,7 @@ spec fn are_apart(a: Forms, b: Forms, spacing: Int) -> Bool {
 }
 
 pub fn FaceSet.new(width: Width, spacing: Spacing) -> FaceSet {
-  FaceSet { width, spacing, faces: [] }
+  FaceSet { width, spacing, faces: [], index: nearby.Index.new(width) }
 }
 
 // Keeps the candidate if it's far enough from its own other forms, and from every form in the set.
@@ -54,12 +59,17 @@ pub fn FaceSet.offer(edit self, candidate: Dots) -> Bool {
   }
 
   @faces.push(face)
+  @index.add(face)
   true
 }
 
 // Whether any form of any face is at most `radius` from a grid.
 pub simd fn FaceSet.has_form_near(self, dots: Dots, radius: Int) -> Bool {
   simd512.enable()
+  if radius <= nearby.max_radius and @faces.size >= min_indexed_faces {
+    return @index.has_form_near(dots, radius)
+  }
+
   var nearest = [u64.max_value(); orientation_count]
   for face in @faces {
     for p in 0..orientation_count { nearest[p] = min(nearest[p], u64(distance(dots, face[p]))) }

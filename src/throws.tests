@@ -56,6 +56,12 @@ test "so does the tally for any dice, dirt and seed" (
   expect simulate_throws(dice, dirt, 300, seed) == plain_tally(dice, dirt, 300, seed)
 }
 
+test "so does the tally for enough dice to need the index" {
+  dice = deal(search.find_faces(5, each(5, 6), 90), 15, 6)
+  dirt = Dirt { crumbs: 15.0, smudges: 15.0 }
+  expect simulate_throws(dice, dirt, 2000, 1) == plain_tally(dice, dirt, 2000, 1)
+}
+
 test "a draw that's rejected as biased is drawn again" {
   seed: u64 = 0xc391_0c8d_016b_07d6
   var rng = random.stream(seed, 0)
