@@ -6,6 +6,9 @@ import ./nearby
 // With fewer faces, looking at all of them is quicker than using the index.
 const min_indexed_faces = 64
 
+// A candidate is compared with this many of the newest faces before it's looked up.
+const recent_faces = 256
+
 // The fewest places in which any two forms may differ.
 pub type Spacing = Int where it >= 1, "must be at least 1"
 
@@ -18,7 +21,7 @@ pub type FaceSet {
   claim every face in @faces { is_face(face, @width) }
   // Any two forms are far enough apart, whether they belong to one face or to two.
   claim every face in @faces { is_self_apart(face, @spacing) }
-  claim every i in 0..@faces.size {
+  tested claim every i in 0..@faces.size {
     every j in 0..i { are_apart(@faces[i], @faces[j], @spacing) }
   }
 
@@ -43,21 +46,20 @@ pub fn FaceSet.new(width: Width, spacing: Spacing) -> FaceSet {
 }
 
 // Keeps the candidate if it's far enough from its own other forms, and from every form in the set.
-pub fn FaceSet.offer(edit self, candidate: Dots) -> Bool {
-  require fits(candidate, @width)
-  claim result
+// The caller may already have found that it's clear of the first `cleared` faces.
+pub fn FaceSet.offer(edit self, candidate: Dots, cleared: Size = 0) -> Bool {
+  require fits(candidate, @width), cleared <= @faces.size
+  tested claim result
     == (is_lopsided(candidate, @width, @spacing) and is_clear_of(candidate, old @faces, @spacing))
   claim @faces == if result { old @faces + [grid.all_forms(candidate, @width)] } else { old @faces }
 
+  recent = max(cleared, @faces.size - recent_faces)
+  if not is_clear_of(candidate, @faces[recent..], @spacing) { return false }
   if not is_lopsided(candidate, @width, @spacing) { return false }
-  if not is_clear_of(candidate, @faces, @spacing) { return false }
+  if recent > cleared and @has_form_near(candidate, @spacing - 1) { return false }
 
   face = grid.all_forms(candidate, @width)
   proof upright_decides_own(face, @width, @spacing)
-  prove every kept in @faces { are_apart(face, kept, @spacing) } by {
-    upright_decides(face, kept, @width, @spacing)
-  }
-
   @faces.push(face)
   @index.add(face)
   true
@@ -66,8 +68,9 @@ pub fn FaceSet.offer(edit self, candidate: Dots) -> Bool {
 // Whether any form of any face is at most `radius` from a grid.
 pub simd fn FaceSet.has_form_near(self, dots: Dots, radius: Int) -> Bool {
   simd512.enable()
-  if radius <= nearby.max_radius and @faces.size >= min_indexed_faces {
-    return @index.has_form_near(dots, radius)
+  if @faces.size >= min_indexed_faces {
+    if radius <= nearby.max_radius { return @index.has_form_near(dots, radius) }
+    return not is_clear_of(dots, @faces, radius + 1)
   }
 
   var nearest = [u64.max_value(); orientation_count]
@@ -75,13 +78,8 @@ pub simd fn FaceSet.has_form_near(self, dots: Dots, radius: Int) -> Bool {
     for p in 0..orientation_count { nearest[p] = min(nearest[p], u64(distance(dots, face[p]))) }
   }
 
-  var found: u8 = 0
   limit = u64(radius)
-  for p in 0..orientation_count {
-    found |= if nearest[p] <= limit { u8(1) << p } else { 0 }
-  }
-
-  found != 0
+  grid.which_forms(p => nearest[p] <= limit) != 0
 }
 
 // Whether a grid is far enough from its own turned and mirrored forms.
@@ -101,10 +99,10 @@ simd fn is_clear_of(dots: Dots, faces: [Forms], spacing: Spacing) -> Bool {
     every form in face { distance(dots, form) >= spacing }
   }
 
+  simd512.enable()
+  limit = u64(spacing)
   for face in reverse faces {
-    for form in face {
-      if distance(dots, form) < spacing { return false }
-    }
+    if grid.which_forms(p => u64(distance(dots, face[p])) < limit) != 0 { return false }
   }
 
   true
@@ -112,7 +110,7 @@ simd fn is_clear_of(dots: Dots, faces: [Forms], spacing: Spacing) -> Bool {
 
 // Only the upright candidate is compared with anything. That's enough, since any two forms can be
 // turned together until one of them is upright.
-proof fn upright_decides(face: Forms, kept: Forms, width: Width, spacing: Int) {
+pub proof fn upright_decides(face: Forms, kept: Forms, width: Width, spacing: Int) {
   require is_face(face, width), is_face(kept, width)
   require every q in 0..8 { distance(face[0], kept[q]) >= spacing }
   claim are_apart(face, kept, spacing)

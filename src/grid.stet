@@ -57,9 +57,27 @@ pub inline fn orient(dots: Dots, width: Width, orientation: Orientation) -> Dots
 pub inline fn all_forms(dots: Dots, width: Width) -> Forms {
   claim every orientation in 0..8 { result[orientation] == orient(dots, width, orientation) }
 
-  var forms = [dots; orientation_count]
-  for orientation in 1..orientation_count { forms[orientation] = orient(dots, width, orientation) }
-  forms
+  [
+    orient(dots, width, 0),
+    orient(dots, width, 1),
+    orient(dots, width, 2),
+    orient(dots, width, 3),
+    orient(dots, width, 4),
+    orient(dots, width, 5),
+    orient(dots, width, 6),
+    orient(dots, width, 7),
+  ]
+}
+
+// Returns a bit for each orientation that passes a test. In a `simd fn`, all eight are tested at
+// once.
+pub inline fn which_forms(test: fn(Orientation) -> Bool) -> u8 {
+  var passed: u8 = 0
+  for p in 0..orientation_count {
+    passed |= if test(p) { u8(1) << p } else { 0 }
+  }
+
+  passed
 }
 
 // Swaps left and right.

@@ -1,38 +1,79 @@
 // Walks through the grids in order, and keeps each one that's far enough from those before it.
 //
-// The walk counts in binary, with the top left cell as the lowest bit. The code here only skips
-// grids that can't be kept. `FaceSet.offer` decides about the rest, so a slip here could lose a
-// face, but couldn't let in a bad one.
-import parallel
-import ./faces { FaceSet, Spacing, is_lopsided }
-import ./grid { Dots, Width, orientation_count, row_stride }
-import ./sieve
+// The walk counts in binary, with the top left cell as the lowest bit. New faces can only rule more
+// grids out, so all cores sift the blocks ahead against the faces so far. The few grids that pass
+// are then offered to the set in order, and the answer is the same as on one core.
+import ./faces { FaceSet, Spacing }
+import ./grid { Dots, Width, row_stride }
+import ./region { Region }
 
-// How many blocks the cores look through together.
-const batch_size = 4096
+// Sifting further ahead keeps the cores busier, but lets through more grids that newer faces would
+// have ruled out. The number of blocks is adjusted to get about this many.
+const usual_candidates = 96
+const max_blocks_ahead = 256
 
 // Returns the first `wanted` faces, or all that the walk yields if that's fewer.
 pub fn find_faces(width: Width, spacing: Spacing, wanted: Int) -> FaceSet {
   require wanted >= 1
   claim result.width == width, result.spacing == spacing
 
-  var set = FaceSet.new(width, spacing)
+  var set = FaceSet.new(width, spacing), walked = 0, ahead = 1
   if spacing > widest_spacing(width) { return set }
 
-  block_count = 1 << (width * (width - 2))
-  for start in 0..block_count by batch_size {
-    bases = List.filled_by(min(batch_size, block_count - start), i => block_base(start + i, width))
+  while walked < grid_count(width) {
+    var region = Region.new(set, walked), done = 0
+    blocks = region.blocks()
+    while done < blocks.size {
+      starts = blocks[done..].first_items(ahead)
+      offered = keep_from_blocks(edit set, edit region, copy starts, wanted)
+      if set.faces.size == wanted { return set }
 
-    // Most blocks have nothing to keep, and new faces can't change that. So all cores look ahead
-    // for the next one that has, and the answer is the same as on one core.
-    var done = 0
-    while parallel.find_where(bases[done..], base => has_new_face(set, base)) is some(skipped) {
-      if keep_from_block(edit set, bases[done + skipped], wanted) { return set }
-      done += skipped + 1
+      done += starts.size
+      if offered > 2 * usual_candidates { ahead = ahead.ceil_div(2) }
+      if offered < usual_candidates / 2 { ahead = min(2 * ahead, max_blocks_ahead) }
     }
+
+    walked += region.size
   }
 
   set
+}
+
+// Walks from each of these grids to the end of its block, or until the set has enough faces.
+// Returns how many grids it offered.
+fn keep_from_blocks(
+  edit set: FaceSet,
+  edit region: Region,
+  take starts: List<Dots>,
+  wanted: Int,
+) -> Int {
+  claim set.width == old set.width, set.spacing == old set.spacing
+
+  var unfinished = starts, offered = 0
+  while not unfinished.is_empty() {
+    cleared = set.faces.size
+    found = region.sift(set, unfinished)
+
+    // A block with too many candidates stops early, and nothing after that point can be kept yet.
+    horizon = found.filter_map(block => block.stopped_at).min() else u64.max_value()
+    var ready = List<Dots>()
+    unfinished.clear()
+    for block in found {
+      count = block.candidates.partition_point(dots => dots < horizon)
+      ready.extend(block.candidates[..count])
+      if (block.candidates.get(count) else block.stopped_at) is some(next) { unfinished.push(next) }
+    }
+
+    offered += ready.size
+    for dots in ready {
+      if not set.offer(dots, cleared) { continue }
+      if set.faces.size == wanted { return offered }
+    }
+
+    region.add(set.faces[cleared..])
+  }
+
+  offered
 }
 
 pub fn grid_count(width: Width) -> Int { 1 << (width * width) }
@@ -50,48 +91,3 @@ pub fn grids_up_to(dots: Dots, width: Width) -> Int {
 // A face's eight forms make 28 pairs, and at most 4 * 4 of those can differ in any one cell. So the
 // closest pair is never further apart than this (the Plotkin bound).
 fn widest_spacing(width: Width) -> Int { width * width * 16 / 28 }
-
-// Spreads the block's number over the rows below the top two.
-fn block_base(block: Int, width: Width) -> Dots {
-  var base: Dots = 0
-  for row in 2..width {
-    base |= u64((block >> (width * (row - 2))) & ((1 << width) - 1)) << (row_stride * row)
-  }
-
-  base
-}
-
-fn has_new_face(set: FaceSet, base: Dots) -> Bool {
-  not is_seen_before(base, set.width)
-    and sieve.any_survivor(
-      base,
-      set.width,
-      set.faces,
-      set.spacing,
-      dots => is_lopsided(dots, set.width, set.spacing),
-    )
-}
-
-// Whether every grid in the block is a form of an earlier grid. If that one was kept, this one is
-// too close to it, and if it wasn't, this one fails for the same reason.
-fn is_seen_before(base: Dots, width: Width) -> Bool {
-  fullest = base | (sieve.top_rows & grid.all_cells(width))
-  grid.all_forms(fullest, width).any(form => form < base)
-}
-
-// Returns true once the set has enough faces.
-fn keep_from_block(edit set: FaceSet, base: Dots, wanted: Int) -> Bool {
-  claim set.width == old set.width, set.spacing == old set.spacing
-
-  var survivors = List<Dots>()
-  _ = sieve.any_survivor(base, set.width, set.faces, set.spacing, dots => {
-    survivors.push(dots)
-    false
-  })
-
-  for dots in survivors {
-    if set.offer(dots) and set.faces.size == wanted { return true }
-  }
-
-  false
-}

@@ -19,6 +19,11 @@ test "the walk stops at the last face that's wanted" {
   expect_plain_walk(each(4, 5, 6), each(1..=4), each(1, 2, 30))
 }
 
+test "a walk with far more faces than fit in one round matches the plain one" {
+  set_time_limit(120s)
+  expect_plain_walk(6, each(1, 2), 400)
+}
+
 // The counts and checksums come from a separate program, which tried every one of the grids.
 test "the whole walk of 5 by 5 finds the known faces" {
   (spacing, count, checksum) = each(

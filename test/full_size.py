@@ -1,5 +1,6 @@
 #!/usr/bin/env python3
 """Runs the built program at full size, and checks the rules on what it draws and reports."""
+import hashlib
 import itertools
 import math
 import os
@@ -80,6 +81,12 @@ def check_design(width, distance, dice, faces_per_die, throws):
     return re.search(r"Walked ([\d,]+)", output)[1]
 
 
+def check_known(arguments, digest, exit_code=0):
+    done = run(arguments, exit_code)
+    found = hashlib.sha256((done.stdout + done.stderr).encode()).hexdigest()[:16]
+    assert found == digest, (arguments, found)
+
+
 # These walk lengths and face counts come from a separate program, which tried every grid.
 assert check_design(5, 8, dice=23, faces_per_die=4, throws=100_000) == "20,345,018"
 assert check_design(6, 16, dice=1, faces_per_die=9, throws=1_000_000) == "8,549,140,822"
@@ -87,3 +94,12 @@ assert check_design(6, 16, dice=1, faces_per_die=9, throws=1_000_000) == "8,549,
 shortage = run("--grid 6 --distance 16", exit_code=1)
 assert shortage.stdout == ""
 assert "the 68,719,476,736 grids of 6 by 6 yield 9, and the dice need 30" in shortage.stderr
+
+# These come from the program as it was before it was tuned, when it compared each face with all
+# the others and gave every throw to the reader.
+check_known("--grid 5 --distance 7 --throws 100000000", "7772ea142a1c4597")
+check_known("--grid 6 --distance 14", "b5775f96c8743a90")
+check_known("--grid 6 --distance 15", "6ff7a35d6ec4e580", exit_code=1)
+check_known("--grid 6 --distance 12 --dice 30 --throws 20000000 --crumbs 10", "2e10aa4ccbe5c8cd")
+check_known("--grid 6 --distance 10 --dice 200 --throws 5000000 --crumbs 10", "bedd13fb8c3b20de")
+check_known("--grid 6 --distance 7 --dice 2000 --throws 1000000", "4a05122f49c25556")
