@@ -1,46 +1,58 @@
 // Draws dice for the terminal.
 import ./dice { Dice, Landing }
-import ./grid { Dots, Width }
+import ./grid { Dots, Width, row_stride }
 
 const faces_per_line = 6
+const indent = "  "
 const gap = "    "
+const max_pending_bytes = 64 * 1024
 
-// Draws each die's faces side by side, upright, as they look from outside the die.
-pub fn draw_dice(dice: Dice) -> Text {
-  var out = ""
+// Draws each die's faces side by side, upright, as they look from outside the die. The drawing is
+// added to `out`, which is passed to `flush` and emptied whenever it gets long.
+pub fn draw_dice<E>(dice: Dice, edit out: Text, flush: fn(Str) fails E) {
+  width = dice.set.width
+  rows = List.filled_by(1 << width, pattern => draw_row(u64(pattern), width))
+  var faces = List<Dots>()
   for die in 0..dice.die_count {
     out.add("\nDie {die + 1}\n")
     for first in 0..dice.faces_per_die by faces_per_line {
       if first > 0 { out.add("\n") }
-      panels = List.filled_by(min(faces_per_line, dice.faces_per_die - first), i => {
-        dots = dice.dots(Landing { die, face: first + i, orientation: 0 })
-        ["{first + i + 1}"] + draw_grid(dots, dice.set.width)
-      })
+      faces.clear()
+      for face in first..min(first + faces_per_line, dice.faces_per_die) {
+        faces.push(dice.dots(Landing { die, face, orientation: 0 }))
+      }
 
-      out.add(side_by_side(panels, 2 * dice.set.width - 1))
+      add_labels(edit out, first + 1, faces.size, 2 * width - 1)
+      for row in 0..width {
+        for i, dots in faces {
+          out.add(if i == 0 { indent } else { gap })
+          out.add(rows[u8.wrap(dots >> (row_stride * row))])
+        }
+
+        out.add("\n")
+      }
+
+      if out.size > max_pending_bytes {
+        flush(out)
+        out.clear()
+      }
     }
   }
-
-  out
 }
 
-fn draw_grid(dots: Dots, width: Width) -> List<Text> {
-  List.filled_by(width, row => {
-    List
-      .filled_by(width, column => if grid.has_dot(dots, row, column) { "●" } else { "·" })
-      .join(" ")
-  })
+fn draw_row(dots: Dots, width: Width) -> Text {
+  List.filled_by(width, column => if grid.has_dot(dots, 0, column) { "●" } else { "·" }).join(" ")
 }
 
-// Each panel is a list of lines, and all have the same number of them.
-fn side_by_side(panels: [List<Text>], columns: Int) -> Text {
-  require not panels.is_empty()
-
-  var out = ""
-  for line in 0..panels[0].size {
-    joined = panels.map(panel => panel[line].pad_end(columns)).join(gap)
-    out.add("  {joined.trim_end()}\n")
+// Adds a line that numbers `count` faces, each of which is `columns` wide.
+fn add_labels(edit out: Text, first: Int, count: Int, columns: Int) {
+  var spaces = indent.size
+  for number in first..first + count {
+    for _ in 0..spaces { out.push(' ') }
+    start = out.size
+    out.add_int(number)
+    spaces = max(columns - (out.size - start), 0) + gap.size
   }
 
-  out
+  out.add("\n")
 }

@@ -4,7 +4,7 @@
 import cli
 import io
 import system
-import ./dice { Count, deal }
+import ./dice { Count, Dice, deal }
 import ./drawing
 import ./faces { Spacing }
 import ./grid { Width }
@@ -44,16 +44,21 @@ fn main() -> u8 {
     }
   }
 
-  var output = report.describe_design(dice) + drawing.draw_dice(dice)
+  print_results(dice, options) catch e {
+    return io.report(3, "glass-dice: the output is incomplete: {e}")
+  }
+
+  0
+}
+
+fn print_results(dice: Dice, options: Options) {
+  var output = report.describe_design(dice)
+  drawing.draw_dice(dice, edit output, text => io.write_stdout(text))
   if options.throws > 0 {
     dirt = Dirt { crumbs: options.crumbs, smudges: options.smudges }
     tally = simulate_throws(dice, dirt, options.throws, options.seed)
     output.add(report.describe_throws(tally, dirt, options.seed))
   }
 
-  io.write_stdout(output) catch e {
-    return io.report(3, "glass-dice: the output is incomplete: {e}")
-  }
-
-  0
+  io.write_stdout(output)
 }

@@ -1,0 +1,14 @@
+import ./dice { deal }
+import ./search
+
+test "a long drawing comes in pieces, and has each face once" {
+  dice = deal(search.find_faces(6, 1, 700), 1, 700)
+  var rest = "", pieces = List<Text>()
+  draw_dice(dice, edit rest, piece => pieces.push(piece))
+  expect pieces.size == 1
+
+  whole = pieces[0] + rest
+  expect whole.count("●") == dice.set.faces.sum(face => face[0].count_ones())
+  expect whole.count("●") + whole.count("·") == 700 * 36
+  expect whole.words().filter_map(word => word.to_int()) == [1] + List.filled_by(700, i => i + 1)
+}
