@@ -3,14 +3,24 @@
 import parallel
 import cpu/simd512
 import ./faces { FaceSet, Spacing }
-import ./grid { Dots, Forms, Width, distance, which_forms }
+import ./grid { Dots, Forms, Width, distance, row_stride, which_forms }
 import ./layout { Layout }
 import ./sieve { Centers, Effort, Sieve, block_size }
+
+// The grids that share a bottom row of 6 by 6.
+const bottom_row_grids = 1 << 30
+
+// The middle 4 by 4 cells, and the two above them. A block that varies only these has nearly all of
+// its edges fixed, so it's far more often plain that its grids have been seen in another
+// orientation.
+const middle_cells: Dots = 0x1e_1e1e_1e0c
 
 pub type Region {
   // It has this many grids, a power of two, from number `first` on.
   pub readonly size: Int,
   first: Int,
+  // Whether its blocks' grids are mixed together in the walk, so that all must be sifted at once.
+  pub readonly is_interleaved: Bool,
   width: Width,
   radius: Int,
   effort: Effort,
@@ -21,15 +31,17 @@ pub type Region {
 }
 
 // A block's grids that fit the set, in order. It has none from `stopped_at` on.
-pub data Sifted { candidates: List<Dots> = [], stopped_at: Dots? = none }
+pub data Sifted { candidates: List<Dots>, stopped_at: Dots? = none }
 
 // Returns the region that starts at the grid with this number.
 pub fn Region.new(set: FaceSet, first: Int) -> Region {
-  layout = Layout.new(set.width)
+  size = 1 << min(set.width * set.width, if set.spacing <= 8 and set.width == 6 { 24 } else { 30 })
+  is_interleaved = size == bottom_row_grids and is_worth_interleaving(set, first / size)
+  layout = Layout.new(set.width, if is_interleaved { middle_cells } else { 0 })
   var region = Region {
-    size: 1
-      << min(set.width * set.width, if set.spacing <= 8 and set.width == 6 { 24 } else { 30 }),
+    size,
     first,
+    is_interleaved,
     width: set.width,
     radius: set.spacing - 1,
     effort: effort_for(set.width, set.spacing),
@@ -53,6 +65,12 @@ pub fn Region.new(set: FaceSet, first: Int) -> Region {
 
   for part in parts { region.centers.extend(part) }
   region
+}
+
+// It pays late in the walk, when most grids have been seen before and new faces are rare.
+fn is_worth_interleaving(set: FaceSet, bottom_row: Int) -> Bool {
+  bottom_row >= 4
+    and set.faces.count(face => Int(face[0] >> (5 * row_stride)) >= bottom_row - 4) <= 64
 }
 
 // These were the quickest when measured. Any effort gives the same faces.
@@ -96,19 +114,25 @@ simd fn add_reaching(
 }
 
 // Returns the first grid of each block that's worth sifting.
-pub fn Region.blocks(self) -> List<Dots> {
-  free = @layout.dots(block_size - 1)
+// A block is skipped if each of its grids is a form of an earlier grid. If that one was kept, this
+// one is too close to it, and if it wasn't, this one fails for the same reason.
+pub simd fn Region.blocks(self) -> List<Dots> {
+  simd512.enable()
+  count = @size.ceil_div(block_size)
+  fullest = List.filled_by(min(count, 64), i => @forms((i + 1) * block_size - 1))
   var blocks = List<Dots>()
-  for number in @first..@first + @size by block_size {
-    base = @layout.dots(u64(number))
-
-    // A block is skipped if each of its grids is a form of an earlier grid. If that one was kept,
-    // this one is too close to it, and if it wasn't, this one fails for the same reason.
-    if grid.all_forms(base | free, @width).all(form => form >= base) { blocks.push(base) }
+  for block in 0..count by 64 {
+    high = @forms(@first + block * block_size)
+    for low in fullest {
+      base = high[0] | (low[0] ^ fullest[0][0])
+      if which_forms(p => high[p] | low[p] < base) == 0 { blocks.push(base) }
+    }
   }
 
   blocks
 }
+
+fn Region.forms(self, number: Int) -> Forms { grid.all_forms(@layout.dots(u64(number)), @width) }
 
 // Sifts from each of these grids to the end of its block. Blocks that have nothing are left out.
 pub fn Region.sift(self, set: FaceSet, starts: [Dots]) -> List<Sifted> {
@@ -137,7 +161,7 @@ simd fn Region.check_survivors(self, set: FaceSet, sieve: Sieve, start: Int) -> 
   var candidates = List<Dots>(), at = start % block_size
   while sieve.next_survivors(at) is some((first, survivors)) and base + first < @first + @size {
     at = first + 64
-    high = grid.all_forms(@layout.dots(u64(base + first)), @width)
+    high = @forms(base + first)
     var left = survivors
     while left != 0 {
       low = @low_forms[left.trailing_zeros()]

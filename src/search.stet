@@ -24,7 +24,7 @@ pub fn find_faces(width: Width, spacing: Spacing, wanted: Int) -> FaceSet {
     var region = Region.new(set, walked), done = 0
     blocks = region.blocks()
     while done < blocks.size {
-      starts = blocks[done..].first_items(ahead)
+      starts = blocks[done..].first_items(if region.is_interleaved { blocks.size } else { ahead })
       offered = keep_from_blocks(edit set, edit region, copy starts, wanted)
       if set.faces.size == wanted { return set }
 
@@ -65,6 +65,7 @@ fn keep_from_blocks(
     }
 
     offered += ready.size
+    if region.is_interleaved { ready.sort() }
     for dots in ready {
       if not set.offer(dots, cleared) { continue }
       if set.faces.size == wanted { return offered }

@@ -103,3 +103,10 @@ check_known("--grid 6 --distance 15", "6ff7a35d6ec4e580", exit_code=1)
 check_known("--grid 6 --distance 12 --dice 30 --throws 20000000 --crumbs 10", "2e10aa4ccbe5c8cd")
 check_known("--grid 6 --distance 10 --dice 200 --throws 5000000 --crumbs 10", "bedd13fb8c3b20de")
 check_known("--grid 6 --distance 7 --dice 2000 --throws 1000000", "4a05122f49c25556")
+check_known("--grid 4 --distance 1 --dice 5000", "aac25481d2d60f6b", exit_code=1)
+check_known("--grid 6 --distance 3 --dice 4000 --throws 1000", "582d66820b44704f")
+check_known("--grid 5 --distance 5 --dice 3000", "377caecea889264f", exit_code=1)
+check_known("--grid 6 --distance 8 --dice 1000 --throws 100000 --crumbs 50 --smudges 50", "e909bd6cb17c0c53")
+check_known("--grid 6 --distance 12 --dice 1000", "c22d5bec47fbcb00", exit_code=1)
+check_known("--grid 6 --distance 17", "90c4df3dc96fa335", exit_code=1)
+check_known("--grid 6 --distance 12 --dice 1 --faces 270 --throws 1000003 --crumbs 100 --smudges 33.3 --seed 77", "7357eff5355ff960", exit_code=1)
