@@ -3,9 +3,6 @@ import cpu/simd512
 import ./grid { Dots, Forms, Width, distance, fits, orient, orientation_count }
 import ./nearby
 
-// With fewer faces, looking at all of them is quicker than using the index.
-const min_indexed_faces = 64
-
 // A candidate is compared with this many of the newest faces before it's looked up.
 const recent_faces = 256
 
@@ -68,10 +65,7 @@ pub fn FaceSet.offer(edit self, candidate: Dots, cleared: Size = 0) -> Bool {
 // Whether any form of any face is at most `radius` from a grid.
 pub simd fn FaceSet.has_form_near(self, dots: Dots, radius: Int) -> Bool {
   simd512.enable()
-  if @faces.size >= min_indexed_faces {
-    if radius <= nearby.max_radius { return @index.has_form_near(dots, radius) }
-    return not is_clear_of(dots, @faces, radius + 1)
-  }
+  if nearby.is_worth_using(radius, @faces.size) { return @index.has_form_near(dots, radius) }
 
   var nearest = [u64.max_value(); orientation_count]
   for face in @faces {

@@ -12,7 +12,7 @@ test "it finds a form exactly when a plain search does" (seed: u64, width: Width
     forms.append(plain.forms(dots, width))
   }
 
-  for changes in 0..12 {
+  for changes in 0..16 {
     var seen = forms[rng.below(forms.size)]
     for _ in 0..changes {
       seen ^= plain.numbered(u64(1) << rng.below(width * width), width)
