@@ -3,68 +3,57 @@
 import parallel
 import cpu/simd512
 import ./faces { FaceSet, Spacing }
-import ./grid { Dots, Forms, Width, distance, row_stride, which_forms }
+import ./grid { Dots, Forms, Width, distance, orientation_count, row_stride, which_forms }
 import ./layout { Layout }
-import ./sieve { Centers, Effort, Sieve, block_size }
+import ./sieve { Centers, Effort, Radius, Sieve, block_size }
 
-// The grids that share a bottom row of 6 by 6.
-const bottom_row_grids = 1 << 30
+// A region is the 6 by 6 grids that share a bottom row, or all the grids of a smaller size.
+const region_bits = 30
+pub const region_size = 1 << region_bits
 
-// The middle 4 by 4 cells, and the two above them. A block that varies only these has nearly all of
-// its edges fixed, so it's far more often plain that its grids have been seen in another
-// orientation.
+// The middle 4 by 4 cells, and two above them. A block that varies only these has nearly all of its
+// edges fixed, so it's more often plain that its grids have been seen in another orientation.
 const middle_cells: Dots = 0x1e_1e1e_1e0c
 
+const max_jobs = 32
+
 pub type Region {
-  // It has this many grids, a power of two, from number `first` on.
-  pub readonly size: Int,
-  first: Int,
   // Whether its blocks' grids are mixed together in the walk, so that all must be sifted at once.
   pub readonly is_interleaved: Bool,
-  width: Width,
-  radius: Int,
-  effort: Effort,
+  bottom_row: Int,
+  size: Int,
   layout: Layout,
+  plan: Plan,
   centers: Centers,
-  // The forms of grids 0 to 63. Any other grid's are these, joined to those of a multiple of 64.
-  low_forms: List<Forms>,
+  // For each base-64 digit of a grid's number in the region, the forms of the dots that it stands
+  // for. The highest digit's include the bottom row.
+  digit_forms: List<Forms>,
 }
+
+// The sieve is only given the forms whose bottom row differs from the region's in this few places.
+data Plan { bottom_distance: u64, effort: Effort }
 
 // A block's grids that fit the set, in order. It has none from `stopped_at` on.
 pub data Sifted { candidates: List<Dots>, stopped_at: Dots? = none }
 
-// Returns the region that starts at the grid with this number.
-pub fn Region.new(set: FaceSet, first: Int) -> Region {
-  size = 1 << min(set.width * set.width, if set.spacing <= 8 and set.width == 6 { 24 } else { 30 })
-  is_interleaved = size == bottom_row_grids and is_worth_interleaving(set, first / size)
+// It has no forms until they're added.
+pub fn Region.new(set: FaceSet, bottom_row: Int) -> Region {
+  is_interleaved = is_worth_interleaving(set, bottom_row)
   layout = Layout.new(set.width, if is_interleaved { middle_cells } else { 0 })
-  var region = Region {
-    size,
-    first,
-    is_interleaved,
-    width: set.width,
-    radius: set.spacing - 1,
-    effort: effort_for(set.width, set.spacing),
-    low_forms: List.filled_by(64, i => grid.all_forms(layout.dots(u64(i)), set.width)),
-    layout,
-    centers: Centers.new(),
-  }
-
-  parts = parallel.map(set.faces.chunks(512).list(), faces => {
-    var centers = Centers.new()
-    add_reaching(
-      faces,
-      region.layout,
-      first,
-      region.size,
-      region.radius - region.effort.min_reach,
-      edit centers,
-    )
-    centers
+  digit_forms = List.filled_by(5 * 64, i => {
+    above = if i / 64 == 4 { bottom_row * region_size } else { 0 }
+    grid.all_forms(layout.dots(u64(above + ((i % 64) << (6 * (i / 64))))), set.width)
   })
 
-  for part in parts { region.centers.extend(part) }
-  region
+  Region {
+    is_interleaved,
+    bottom_row,
+    size: 1 << min(set.width * set.width, region_bits),
+    layout,
+    plan: plan_for(set.width, set.spacing),
+    centers: Centers.new(),
+    digit_forms,
+  }
 }
 
 // It pays late in the walk, when most grids have been seen before and new faces are rare.
@@ -73,102 +62,104 @@ fn is_worth_interleaving(set: FaceSet, bottom_row: Int) -> Bool {
     and set.faces.count(face => Int(face[0] >> (5 * row_stride)) >= bottom_row - 4) <= 64
 }
 
-// These were the quickest when measured. Any effort gives the same faces.
-table effort_for(width: Width, spacing: Spacing) -> Effort {
-  _ | 1..=2   => Effort { min_reach: 0, steps: 1 }
-  _ | 3..=4   => Effort { min_reach: 1, steps: 2 }
-  6 | 5..=6   => Effort { min_reach: 2, steps: 3 }
-  6 | 7       => Effort { min_reach: 2, steps: 3 }
-  6 | 8..=9   => Effort { min_reach: 3, steps: 3 }
-  6 | 10..=11 => Effort { min_reach: 4, steps: 4 }
-  6 | 12..=13 => Effort { min_reach: 5, steps: 4 }
-  6 | 14..=15 => Effort { min_reach: 6, steps: 4 }
-  6 | _       => Effort { min_reach: 6, steps: 5 }
-  _ | _       => sieve.full_effort
+// These were the quickest when measured. Any plan gives the same faces.
+table plan_for(width: Width, spacing: Spacing) -> Plan {
+  _ | 1..=2   => Plan { bottom_distance: 0, effort: Effort { min_reach: 0, steps: 1 } }
+  _ | 3..=4   => Plan { bottom_distance: 1, effort: Effort { min_reach: 1, steps: 2 } }
+  _ | 5..=7   => Plan { bottom_distance: 1, effort: Effort { min_reach: 2, steps: 3 } }
+  6 | 8..=9   => Plan { bottom_distance: 2, effort: Effort { min_reach: 3, steps: 3 } }
+  6 | 10..=11 => Plan { bottom_distance: 2, effort: Effort { min_reach: 4, steps: 4 } }
+  6 | 12..=13 => Plan { bottom_distance: 3, effort: Effort { min_reach: 5, steps: 4 } }
+  6 | 14..=15 => Plan { bottom_distance: 4, effort: Effort { min_reach: 6, steps: 4 } }
+  _ | _       => Plan { bottom_distance: 4, effort: Effort { min_reach: 3, steps: 6 } }
 }
 
-// Takes account of faces that have just been kept.
-pub fn Region.add(edit self, faces: [Forms]) {
-  add_reaching(faces, @layout, @first, @size, @radius - @effort.min_reach, edit @centers)
-}
-
-// Adds the forms that are at most `furthest` from the nearest grid of a region.
-simd fn add_reaching(
-  faces: [Forms],
-  layout: Layout,
-  first: Int,
-  size: Int,
-  furthest: Int,
-  edit centers: Centers,
-) {
+// Takes account of faces that have been kept.
+pub simd fn Region.add(edit self, faces: [Forms]) {
   simd512.enable()
-  (base, fixed, limit) = (u64(first), ~u64(size - 1), u64(furthest))
+  (bottom_row, limit) = (u64(@bottom_row), @plan.bottom_distance)
   for face in faces {
-    numbers = layout.numbers(face)
-    var near = which_forms(p => u64(distance(numbers[p] & fixed, base)) <= limit)
+    numbers = @layout.numbers(face)
+    var near = which_forms(p => u64(distance(numbers[p] >> region_bits, bottom_row)) <= limit)
     while near != 0 {
-      centers.add(numbers[near.trailing_zeros()])
+      number = numbers[near.trailing_zeros()]
       near &= near - 1
+
+      // To the sieve, the region's bottom row is 0, and a form's has a bit for each difference.
+      differences = (u64(1) << distance(number >> region_bits, bottom_row)) - 1
+      @centers.add(number % region_size + differences * region_size)
     }
   }
 }
 
 // Returns the first grid of each block that's worth sifting.
-// A block is skipped if each of its grids is a form of an earlier grid. If that one was kept, this
-// one is too close to it, and if it wasn't, this one fails for the same reason.
 pub simd fn Region.blocks(self) -> List<Dots> {
   simd512.enable()
-  count = @size.ceil_div(block_size)
-  fullest = List.filled_by(min(count, 64), i => @forms((i + 1) * block_size - 1))
+  free = @layout.dots(block_size - 1)
   var blocks = List<Dots>()
-  for block in 0..count by 64 {
-    high = @forms(@first + block * block_size)
-    for low in fullest {
-      base = high[0] | (low[0] ^ fullest[0][0])
-      if which_forms(p => high[p] | low[p] < base) == 0 { blocks.push(base) }
-    }
+  for first in 0..@size by block_size {
+    fullest = @forms(first + block_size - 1)
+    emptiest = fullest[0] & ~free
+    if not has_form_before(fullest, emptiest) { blocks.push(emptiest) }
   }
 
   blocks
 }
 
-fn Region.forms(self, number: Int) -> Forms { grid.all_forms(@layout.dots(u64(number)), @width) }
+// A grid can't be kept if one of its forms comes earlier in the walk. If that one was kept, this
+// one is too close to it, and if it wasn't, this one fails for the same reason.
+inline fn has_form_before(forms: Forms, dots: Dots) -> Bool {
+  which_forms(p => forms[p] < dots) != 0
+}
+
+// Returns the forms of the grid that has this number in the region.
+inline fn Region.forms(self, number: Int) -> Forms {
+  require 0 <= number < region_size
+
+  var forms: Forms = [0; orientation_count]
+  for place in 0..5 {
+    part = @digit_forms[64 * place + (number >> (6 * place)) % 64]
+    for p in 0..orientation_count { forms[p] |= part[p] }
+  }
+
+  forms
+}
 
 // Sifts from each of these grids to the end of its block. Blocks that have nothing are left out.
 pub fn Region.sift(self, set: FaceSet, starts: [Dots]) -> List<Sifted> {
-  jobs = starts.chunks(starts.size.ceil_div(32)).list()
+  jobs = starts.chunks(starts.size.ceil_div(max_jobs)).list()
   parallel.map(jobs, job => @sift_in_turn(set, job)).flatten()
 }
 
 fn Region.sift_in_turn(self, set: FaceSet, starts: [Dots]) -> List<Sifted> {
   var sieve = Sieve.new(), found = List<Sifted>()
   for start in starts {
-    number = @layout.number(start)
-    sieve.mark(@centers, u32(number / block_size), @radius, @effort)
-    sifted = @check_survivors(set, sieve, Int(number))
+    number = Int(@layout.number(start) % region_size)
+    sieve.mark(@centers, u16(number / block_size), set.spacing - 1, @plan.effort)
+    sifted = @check_survivors(set, sieve, number)
     if not sifted.candidates.is_empty() { found.push(sifted) }
   }
 
   found
 }
 
-simd fn Region.check_survivors(self, set: FaceSet, sieve: Sieve, start: Int) -> Sifted {
+simd fn Region.check_survivors(self, set: FaceSet, sieve: Sieve, start: Size) -> Sifted {
   simd512.enable()
 
   // Beyond this many, it's quicker to keep some and sift again.
   max_candidates = 32 + set.faces.size / 4
   (spacing, base) = (u64(set.spacing), start - start % block_size)
   var candidates = List<Dots>(), at = start % block_size
-  while sieve.next_survivors(at) is some((first, survivors)) and base + first < @first + @size {
+  while sieve.next_survivors(at) is some((first, survivors)) and base + first < @size {
     at = first + 64
-    high = @forms(base + first)
     var left = survivors
     while left != 0 {
-      low = @low_forms[left.trailing_zeros()]
+      forms = @forms(base + first + left.trailing_zeros())
       left &= left - 1
-      dots = high[0] | low[0]
-      if which_forms(p => u64(distance(dots, high[p] | low[p])) < spacing) != 1 { continue }
-      if set.has_form_near(dots, @radius) { continue }
+      dots = forms[0]
+      is_lopsided = which_forms(p => u64(distance(dots, forms[p])) < spacing) == 1
+      if not is_lopsided or has_form_before(forms, dots) { continue }
+      if set.has_form_near(dots, set.spacing - 1) { continue }
       if candidates.size == max_candidates { return Sifted { candidates, stopped_at: dots } }
       candidates.push(dots)
     }

@@ -5,24 +5,25 @@
 // are then offered to the set in order, and the answer is the same as on one core.
 import ./faces { FaceSet, Spacing }
 import ./grid { Dots, Width, row_stride }
-import ./region { Region }
+import ./region { Region, region_size }
 
 // Sifting further ahead keeps the cores busier, but lets through more grids that newer faces would
 // have ruled out. The number of blocks is adjusted to get about this many.
-const usual_candidates = 96
-const max_blocks_ahead = 256
+const usual_candidates = 80
+const max_blocks_ahead = 512
 
 // Returns the first `wanted` faces, or all that the walk yields if that's fewer.
 pub fn find_faces(width: Width, spacing: Spacing, wanted: Int) -> FaceSet {
   require wanted >= 1
   claim result.width == width, result.spacing == spacing
 
-  var set = FaceSet.new(width, spacing), walked = 0, ahead = 1
+  var set = FaceSet.new(width, spacing), ahead = 1
   if spacing > widest_spacing(width) { return set }
 
-  while walked < grid_count(width) {
-    var region = Region.new(set, walked), done = 0
+  for bottom_row in 0..grid_count(width).ceil_div(region_size) {
+    var region = Region.new(set, bottom_row), done = 0
     blocks = region.blocks()
+    if not blocks.is_empty() { region.add(set.faces) }
     while done < blocks.size {
       starts = blocks[done..].first_items(if region.is_interleaved { blocks.size } else { ahead })
       offered = keep_from_blocks(edit set, edit region, copy starts, wanted)
@@ -32,8 +33,6 @@ pub fn find_faces(width: Width, spacing: Spacing, wanted: Int) -> FaceSet {
       if offered > 2 * usual_candidates { ahead = ahead.ceil_div(2) }
       if offered < usual_candidates / 2 { ahead = min(2 * ahead, max_blocks_ahead) }
     }
-
-    walked += region.size
   }
 
   set

@@ -25,6 +25,9 @@ const strip_lines = 16
 const strip_count = half_lines / strip_lines
 const all_strips: u16 = 0xffff
 
+// Fewer seeds than this are quicker to move one by one than by stepping a whole half.
+const few_seeds = 48
+
 pub type Radius = Int where 0 <= it <= max_radius
 pub type Steps = Int where 1 <= it <= max_steps
 
@@ -34,75 +37,75 @@ type Line = [u64; line_words]
 // or back. So the map is made in halves, and line n is at n / 2 in its half.
 type Half = [Line; half_lines]
 
-// Where a center is in its half. `shape` is its word in the line, plus `line_words` times its
-// reach.
-type Seed { line: u8 = 0, bit: Bit = 0, shape: u8 = 0 }
-type Bit = u8 where it < 64
+// A center's place and reach. From the lowest byte up, it has the bit in the word, the line in the
+// half, and the shape, which is the word in the line plus `line_words` times the reach.
+type Seed = u32
+const unit_of_reach: Seed = line_words << 16
 
 // Up to 64 centers. Their seeds have no reach yet.
-type Group { size: Size = 0, blocks: [u32; 64] = [0; 64], seeds: [Seed; 64] = [Seed {}; 64] }
+type Group { blocks: [u16; 64] = [0; 64], seeds: [Seed; 64] = [0; 64] }
+type Shelf { size: Size = 0, groups: List<Group> = [] }
 
-pub type Centers { by_half: [List<Group>; 2] }
+pub type Centers { by_half: [Shelf; 2] }
 
-pub fn Centers.new() -> Centers { Centers { by_half: [[], []] } }
+pub fn Centers.new() -> Centers { Centers { by_half: [Shelf {}, Shelf {}] } }
 
 pub inline fn Centers.add(edit self, number: u64) {
+  require number < block_size << 16
+
   line = (number % block_size) >> line_bits
-  edit groups = @by_half[line.count_ones() % 2]
-  if groups.is_empty() or groups[groups.size - 1].size == 64 { groups.push(Group {}) }
-  edit group = groups[groups.size - 1]
-  group.blocks[group.size] = u32(number / block_size)
-  group.seeds[group.size] = Seed {
-    line: u8(line / 2),
-    bit: u8(number % 64),
-    shape: u8(number / 64 % line_words),
-  }
-
-  group.size += 1
-}
-
-pub fn Centers.extend(edit self, other: Centers) {
-  for half in 0..2 { @by_half[half].extend(other.by_half[half]) }
+  edit shelf = @by_half[line.count_ones() % 2]
+  if shelf.size % 64 == 0 { shelf.groups.push(Group {}) }
+  edit group = shelf.groups[shelf.size / 64]
+  group.blocks[shelf.size % 64] = u16(number / block_size)
+  group.seeds[shelf.size % 64] =
+    u32((number % 64) | ((line / 2) << 8) | ((number / 64 % line_words) << 16))
+  shelf.size += 1
 }
 
 // Short reaches and long journeys take most of the work, and rule out few numbers. A sieve that
 // leaves them out lets some extra numbers through, but never loses one.
 pub data Effort { min_reach: Radius, steps: Steps }
 
-pub const full_effort = Effort { min_reach: 0, steps: max_steps }
-
 // The map of one block at a time.
 pub type Sieve {
   // The even half, the odd half, and a spare one.
   maps: [Half; 3] = [[[0; line_words]; half_lines]; 3],
-  // For each half, a bit for each strip that may have a survivor. The other strips hold nonsense.
-  open: [u16; 2] = [0, 0],
+  // A bit for each line that has a survivor. The other lines may hold anything.
+  open: [u64; 8] = [0; 8],
   seeds: [List<Seed>; 2] = [[], []],
 }
 
 pub inline fn Sieve.new() -> Sieve { Sieve {} }
 
 // Marks the numbers in a block that are at most `radius` from a center.
-pub fn Sieve.mark(edit self, centers: Centers, block: u32, radius: Radius, effort: Effort) {
+pub fn Sieve.mark(edit self, centers: Centers, block: u16, radius: Radius, effort: Effort) {
   require effort.min_reach <= radius
 
   for half in 0..2 {
     find_seeds(centers.by_half[half], block, radius, effort.min_reach, edit @seeds[half])
   }
 
-  // Both halves are made in the same two maps, since three would overflow the fastest cache.
-  @open[0] = @mark_half(0, effort.steps)
-  for_each_strip(@open[0], strip => {
-    for line in strip * strip_lines..(strip + 1) * strip_lines { @maps[0][line] = @maps[1][line] }
-  })
-
-  @open[1] = @mark_half(1, effort.steps)
+  @open = [0; 8]
+  for half in 0..2 {
+    strips = @mark_half(half, effort.steps)
+    if strips != 0 { @note_open_lines(half, strips) }
+  }
 }
 
-// Leaves one half's marks in `maps[1]`, and returns its open strips.
+// Returns a bit for each strip of one half that may have a survivor, and leaves their marks in
+// `maps[1]`. Both halves are made in the same two maps, since three would overflow the fastest
+// cache.
 fn Sieve.mark_half(edit self, half: Int, steps: Steps) -> u16 {
-  clear(edit @maps[1 + steps % 2])
-  for left in reverse 2..steps + 1 {
+  first_seeds = @seeds[(half + steps) % 2]
+  is_sparse = first_seeds.size < few_seeds and steps > 1
+  whole_steps = steps - Int(is_sparse)
+  clear(edit @maps[1 + whole_steps % 2])
+  if is_sparse {
+    plant_around(first_seeds, steps, edit @maps[1 + whole_steps % 2])
+  }
+
+  for left in reverse 2..whole_steps + 1 {
     @maps[..].edit_two(1 + left % 2, 2 - left % 2, (from, to) => {
       plant(@seeds[(half + left) % 2], left, edit from)
       take_step(from, all_strips, edit to)
@@ -121,25 +124,43 @@ fn Sieve.mark_half(edit self, half: Int, steps: Steps) -> u16 {
   })
 }
 
+simd fn Sieve.note_open_lines(edit self, half: Int, strips: u16) {
+  simd512.enable()
+  for_each_bit(strips, strip => {
+    var open: u16 = 0
+    for i in 0..strip_lines {
+      open |= u16(Int(open_words(@maps[1][strip * strip_lines + i]) != 0)) << i
+    }
+
+    for_each_bit(open, i => {
+      at = strip * strip_lines + i
+      line = 2 * at + (at.count_ones() + half) % 2
+      @open[line / 64] |= u64(1) << (line % 64)
+      if half == 0 { @maps[0][at] = @maps[1][at] }
+    })
+  })
+}
+
 // Finds the next survivors in the block that was last marked, from place `start` in it on. Returns
 // a multiple of 64, and a bit for each survivor among the 64 places from there.
-pub simd fn Sieve.next_survivors(self, start: Size) -> (Size, u64)? {
-  simd512.enable()
+pub inline fn Sieve.next_survivors(self, start: Size) -> (Size, u64)? {
   var line = start >> line_bits
   while line < 2 * half_lines {
-    (half, strip) = (line.count_ones() % 2, line / 2 / strip_lines)
-    if ((@open[0] | @open[1]) >> strip) & 1 == 0 {
-      line = 2 * strip_lines * (strip + 1)
+    ahead = @open[line / 64] >> (line % 64)
+    if ahead == 0 {
+      line = (line / 64 + 1) * 64
       continue
     }
 
-    var words = open_words(@maps[half][line / 2]) * u8((@open[half] >> strip) & 1)
+    line += ahead.trailing_zeros()
+    marks = @maps[line.count_ones() % 2][line / 2]
+    var words = open_words(marks)
     while words != 0 {
       word = words.trailing_zeros()
       words &= words - 1
       first = (line << line_bits) + 64 * word
       if first + 64 <= start { continue }
-      survivors = ~@maps[half][line / 2][word] & (u64.max_value() <<% max(start - first, 0))
+      survivors = ~marks[word] & (u64.max_value() <<% max(start - first, 0))
       if survivors != 0 { return (first, survivors) }
     }
 
@@ -151,24 +172,24 @@ pub simd fn Sieve.next_survivors(self, start: Size) -> (Size, u64)? {
 
 // Lists the centers that reach a block.
 simd fn find_seeds(
-  groups: [Group],
-  block: u32,
+  shelf: Shelf,
+  block: u16,
   radius: Radius,
   min_reach: Radius,
   edit seeds: List<Seed>,
 ) {
   simd512.enable()
   seeds.clear()
-  furthest = u32(radius - min_reach)
-  for group in groups {
-    var near = masks.bitmask_x64(k => u32((group.blocks[k] ^ block).count_ones()) <= furthest)
-    near &= u64.max_value() >> (64 - group.size)
-    for _ in 0..near.count_ones() {
+  furthest = u8(radius - min_reach)
+  var distances = [u8(0); 64]
+  for index, group in shelf.groups {
+    for k in 0..64 { distances[k] = u8((group.blocks[k] ^ block).count_ones()) }
+    var near = masks.bitmask_x64(k => distances[k] <= furthest)
+    near &= u64.max_value() >> max(64 * index + 64 - shelf.size, 0)
+    while near != 0 {
       k = near.trailing_zeros()
       near &= near - 1
-      reach = radius - (group.blocks[k] ^ block).count_ones()
-      seed = group.seeds[k]
-      seeds.push(Seed { ..seed, shape: u8(seed.shape + line_words * reach) })
+      seeds.push(group.seeds[k] + (u32(radius) - u32(distances[k])) * unit_of_reach)
     }
   }
 }
@@ -180,23 +201,38 @@ simd fn clear(edit map: Half) {
 
 // Adds each center's ball for the lines that are `steps` away.
 simd fn plant(seeds: [Seed], steps: Int, edit map: Half) {
+  simd512.enable()
+  for_each_ball(seeds, steps, (line, ball) => add_marks(edit map[line], ball))
+}
+
+// Plants and takes the first step in one go, which is quicker if the seeds are few.
+simd fn plant_around(seeds: [Seed], steps: Int, edit map: Half) {
+  simd512.enable()
+  for_each_ball(seeds, steps, (line, ball) => {
+    for bit in 0..max_steps { add_marks(edit map[line ^ ((1 << bit) / 2)], ball) }
+  })
+}
+
+inline fn for_each_ball(seeds: [Seed], steps: Int, visit: fn(Int, Line)) {
   require 0 <= steps <= max_steps
 
-  simd512.enable()
   shapes = ball_shapes[line_words * (max_steps - steps)..][..line_words * (max_radius + 1)]
   for seed in seeds {
-    (balls, sizes) = (word_balls[seed.bit], shapes[seed.shape])
+    (balls, sizes) = (word_balls[seed % 64], shapes[seed >> 16])
     var ball: Line = [0; line_words]
     for k in 0..line_words { ball[k] = balls[Int(sizes[k])] }
-    edit line = map[seed.line]
-    for k in 0..line_words { line[k] |= ball[k] }
+    visit(Int((seed >> 8) % half_lines), ball)
   }
+}
+
+inline fn add_marks(edit line: Line, marks: Line) {
+  for k in 0..line_words { line[k] |= marks[k] }
 }
 
 // Gives each line in these strips the marks of its nine neighbors.
 simd fn take_step(from: Half, strips: u16, edit to: Half) {
   simd512.enable()
-  for_each_strip(strips, strip => step_strip(from, strip, (i, line) => {
+  for_each_bit(strips, strip => step_strip(from, strip, (i, line) => {
     to[strip * strip_lines + i] = line
   }))
 }
@@ -205,7 +241,7 @@ simd fn take_step(from: Half, strips: u16, edit to: Half) {
 simd fn open_after_step(from: Half, strips: u16) -> u16 {
   simd512.enable()
   var open: u16 = 0
-  for_each_strip(strips, strip => {
+  for_each_bit(strips, strip => {
     var common = [u64.max_value(); line_words]
     step_strip(from, strip, (_, line) => {
       for k in 0..line_words { common[k] &= line[k] }
@@ -240,8 +276,8 @@ inline fn step_strip(from: Half, strip: Int, visit: fn(Int, Line)) {
   }
 }
 
-inline fn for_each_strip(strips: u16, visit: fn(Int)) {
-  var left = strips
+inline fn for_each_bit(bits: u16, visit: fn(Int)) {
+  var left = bits
   while left != 0 {
     visit(left.trailing_zeros())
     left &= left - 1

@@ -1,6 +1,8 @@
+const full_effort = Effort { min_reach: 0, steps: max_steps }
+
 type Place = Int where 0 <= it < block_size
 
-fn survivors(numbers: [u64], block: u32, radius: Radius, effort: Effort, start: Size) -> List<Int> {
+fn survivors(numbers: [u64], block: u16, radius: Radius, effort: Effort, start: Size) -> List<Int> {
   var centers = Centers.new(), sieve = Sieve.new(), found = List<Int>(), at = start
   for number in numbers { centers.add(number) }
 
@@ -18,7 +20,7 @@ fn survivors(numbers: [u64], block: u32, radius: Radius, effort: Effort, start: 
   found
 }
 
-fn plain_survivors(numbers: [u64], block: u32, radius: Radius, start: Size) -> List<Int> {
+fn plain_survivors(numbers: [u64], block: u16, radius: Radius, start: Size) -> List<Int> {
   var found = List<Int>()
   for place in start..block_size {
     number = u64(block) * block_size + u64(place)
@@ -29,7 +31,7 @@ fn plain_survivors(numbers: [u64], block: u32, radius: Radius, start: Size) -> L
 }
 
 // The factor spreads out small numbers. The centers' blocks have every distance from this one.
-fn centers_near(block: u32, noise: [u32]) -> List<u64> {
+fn centers_near(block: u16, noise: [u32]) -> List<u64> {
   noise.map(bits => {
     spread = u64(bits *% 0x9e37_79b9)
     (u64(block) * block_size) ^ (spread >> Int(spread % 15))
@@ -39,15 +41,15 @@ fn centers_near(block: u32, noise: [u32]) -> List<u64> {
 type SmallRadius = Int where 0 <= it <= 19
 
 test "the survivors are the block's numbers that are far from every center, in order" (
-  block: Place,
+  block: u16,
   noise: [u32; 6],
   radius: SmallRadius,
   start: Place,
 ) {
   set_time_limit(120s)
-  numbers = centers_near(u32(block), noise)
-  expect survivors(numbers, u32(block), radius, full_effort, start)
-    == plain_survivors(numbers, u32(block), radius, start)
+  numbers = centers_near(block, noise)
+  expect survivors(numbers, block, radius, full_effort, start)
+    == plain_survivors(numbers, block, radius, start)
 }
 
 test "so are they for several groups of centers, and less effort loses none of them" {
