@@ -4,14 +4,14 @@ import ./dice { Dice }
 import ./grid { Dots, Forms }
 import ./streams { Row, Streams, lanes }
 
-pub const batch_size = 256
+pub const batch_size = 512
 const batch_rows = batch_size / lanes
 
 type RowCount = Int where 0 <= it <= batch_rows
 
-// This many digits usually settle every cell in a row of throws, so they're drawn without asking.
+// This many digits settle every cell in about 19 throws out of 20.
 const usual_digits = 9
-const extra_digits = 3
+const extra_digits = 5
 
 // A chance from 0 to 1, as its first binary digits and the fraction that follows them.
 pub type Odds { digits: [Bool; usual_digits], rest: F64 }
@@ -34,6 +34,8 @@ pub type Batch {
   faces: [Row; batch_rows] = [[0; lanes]; batch_rows],
   clean: [Row; batch_rows] = [[0; lanes]; batch_rows],
   wrong: [Row; batch_rows] = [[0; lanes]; batch_rows],
+  // A bit for each throw that needs more than the usual digits.
+  stragglers: [u8; batch_rows] = [0; batch_rows],
   pub readonly wrong_dots: [u8; batch_size] = [0; batch_size],
 }
 
@@ -67,6 +69,7 @@ pub fn Batch.roll(
   @start_streams(rows, seed, first)
   if not @land(rows, dice.set.faces, die_count, faces_per_die) { return false }
   @get_dirty(rows, grid.all_cells(dice.set.width), crumbs, smudges)
+  @redo_stragglers(grid.all_cells(dice.set.width), crumbs, smudges)
   true
 }
 
@@ -107,33 +110,81 @@ inline fn look_up(faces: [Forms], places: Row, turns: Row) -> Row {
   forms
 }
 
+// Draws just the usual digits, since a branch for each row's stragglers would be hard to predict.
 simd fn Batch.get_dirty(edit self, rows: RowCount, cells: Dots, crumbs: Odds, smudges: Odds) {
   simd512.enable()
+  @stragglers = [0; batch_rows]
   for row in 0..rows {
-    var streams = copy @streams[row], empty: Row = [0; lanes], wrong: Row = [0; lanes]
-    for k in 0..lanes { empty[k] = cells & ~@clean[row][k] }
-    scatter(edit streams, empty, crumbs, true, edit wrong)
-    scatter(edit streams, @clean[row], smudges, false, edit wrong)
+    (wrong, unsettled) = pick_wrong_dots(@streams[row], @clean[row], cells, crumbs, smudges, :usual)
     @wrong[row] = wrong
+    @stragglers[row] = unsettled
     for k in 0..lanes { @wrong_dots[row * lanes + k] = u8(wrong[k].count_ones()) }
   }
 }
 
-// Adds to `picked` what `throws.scatter` would pick in each lane. If more draws will follow, a lane
-// has to stop drawing as soon as its own cells are settled.
+// Gathers the stragglers into rows of their own, and draws all the digits that those need.
+simd fn Batch.redo_stragglers(edit self, cells: Dots, crumbs: Odds, smudges: Odds) {
+  simd512.enable()
+  var throws = [u16(0); batch_size], count = 0
+  for first in 0..batch_size by 64 {
+    var left = @stragglers[..].load_le64(first / lanes)
+    while left != 0 {
+      throws[count] = u16(first + left.trailing_zeros())
+      count += 1
+      left &= left - 1
+    }
+  }
+
+  var streams = copy @streams[0], clean = copy @clean[0]
+  for group in throws[..count].chunks(lanes) {
+    for k, throw in group {
+      streams.copy_lane(k, @streams[throw / lanes], throw % lanes)
+      clean[k] = @clean[throw / lanes][throw % lanes]
+    }
+
+    (wrong, _) = pick_wrong_dots(streams, clean, cells, crumbs, smudges, :all)
+    for k, throw in group {
+      @wrong[throw / lanes][throw % lanes] = wrong[k]
+      @wrong_dots[throw] = u8(wrong[k].count_ones())
+    }
+  }
+}
+
+type Digits = usual | all
+
+// Returns each lane's crumbs and smudges, and a bit for each lane that needed more digits.
+inline fn pick_wrong_dots(
+  start: Streams,
+  clean: Row,
+  cells: Dots,
+  crumbs: Odds,
+  smudges: Odds,
+  digits: Digits,
+) -> (Row, u8) {
+  var streams = copy start, empty: Row = [0; lanes], dots = copy clean, wrong: Row = [0; lanes]
+  for k in 0..lanes { empty[k] = cells & ~clean[k] }
+  scatter(edit streams, crumbs, digits, more_follow: true, edit empty, edit wrong)
+  scatter(edit streams, smudges, digits, more_follow: false, edit dots, edit wrong)
+  for k in 0..lanes { dots[k] |= empty[k] }
+  (wrong, nonzero_lanes(dots))
+}
+
+// Adds to `picked` the unsettled cells that `throws.scatter` would pick in each lane. If more draws
+// will follow, a lane has to stop drawing as soon as its own cells are settled.
 inline fn scatter(
   edit streams: Streams,
-  cells: Row,
   odds: Odds,
+  digits: Digits,
   more_follow: Bool,
+  edit unsettled: Row,
   edit picked: Row,
 ) {
-  var unsettled = copy cells, rest = odds.rest
   for i in 0..usual_digits {
     settle(edit streams, odds.digits[i], more_follow, edit unsettled, edit picked)
   }
 
-  while has_any(unsettled) {
+  var rest = odds.rest
+  while digits is :all and nonzero_lanes(unsettled) != 0 {
     for _ in 0..extra_digits {
       settle(edit streams, take_digit(edit rest), more_follow, edit unsettled, edit picked)
     }
@@ -158,11 +209,11 @@ inline fn settle(
   }
 }
 
-inline fn has_any(row: Row) -> Bool {
+inline fn nonzero_lanes(row: Row) -> u8 {
   var found: u8 = 0
   for k in 0..lanes {
     found |= if row[k] != 0 { u8(1) << k } else { 0 }
   }
 
-  found != 0
+  found
 }

@@ -34,6 +34,13 @@ inline fn split_mix(start: u64) -> Row {
   words
 }
 
+pub inline fn Streams.copy_lane(edit self, lane: Int, other: Streams, other_lane: Int) {
+  @a[lane] = other.a[other_lane]
+  @b[lane] = other.b[other_lane]
+  @c[lane] = other.c[other_lane]
+  @d[lane] = other.d[other_lane]
+}
+
 // Draws 64 bits in each lane.
 pub inline fn Streams.next(edit self) -> Row { @next_where([1; lanes]) }
 

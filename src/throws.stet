@@ -25,7 +25,7 @@ pub type Counts = [Int; 4]
 pub data Tally { by_wrong_dots: [Counts; 65] = [[0; 4]; 65] }
 
 // A core takes at least this many throws at a time.
-const min_share = 16 * batch_size
+const min_share = 8 * batch_size
 const max_shares = 64
 
 // Each throw has a generator of its own, so a seed gives the same tally on any number of cores.

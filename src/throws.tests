@@ -31,7 +31,7 @@ fn plain_tally(dice: Dice, dirt: Dirt, count: Int, seed: u64) -> Tally {
 test "the tally matches a plain count of the same throws" {
   dice = small_dice()
   dirt = Dirt { crumbs: 20.0, smudges: 15.0 }
-  count = each(0, 1, 255, 257, 5000)
+  count = each(0, 1, 255, 257, 511, 513, 5000, 9000)
   tally = simulate_throws(dice, dirt, count, 9)
   expect tally == plain_tally(dice, dirt, count, 9)
   expect tally.totals()[..].sum() == count
