@@ -5,7 +5,7 @@ import ./grid { Dots, Width, row_stride }
 const faces_per_line = 6
 const indent = "  "
 const gap = "    "
-const max_pending_bytes = 64 * 1024
+const max_pending_bytes = 60 * 1024
 
 // Draws each die's faces side by side, upright, as they look from outside the die. The drawing is
 // added to `out`, which is passed to `flush` and emptied whenever it gets long.

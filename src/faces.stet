@@ -38,8 +38,11 @@ spec fn are_apart(a: Forms, b: Forms, spacing: Int) -> Bool {
   }
 }
 
-pub fn FaceSet.new(width: Width, spacing: Spacing) -> FaceSet {
-  FaceSet { width, spacing, faces: [], index: nearby.Index.new(width) }
+// It starts with room for `expected` faces, and grows if it needs more.
+pub fn FaceSet.new(width: Width, spacing: Spacing, expected: u16 = 0) -> FaceSet {
+  var faces = List<Forms>()
+  faces.reserve_exact(expected)
+  FaceSet { width, spacing, faces, index: nearby.Index.new(width) }
 }
 
 // Keeps the candidate if it's far enough from its own other forms, and from every form in the set.

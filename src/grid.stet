@@ -16,6 +16,7 @@ pub type Forms = [Dots; orientation_count]
 
 pub const orientation_count = 8
 pub const row_stride = 8
+pub const max_cells = 36
 
 // Returns the grid that has a dot in every cell.
 pub fn all_cells(width: Width) -> Dots {

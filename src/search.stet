@@ -17,7 +17,8 @@ pub fn find_faces(width: Width, spacing: Spacing, wanted: Int) -> FaceSet {
   require wanted >= 1
   claim result.width == width, result.spacing == spacing
 
-  var set = FaceSet.new(width, spacing), ahead = 1
+  // A list that grows leaves its old copies behind, while room that's never used takes no memory.
+  var set = FaceSet.new(width, spacing, u16.of(wanted) else u16.max_value()), ahead = 1
   if spacing > widest_spacing(width) { return set }
 
   for bottom_row in 0..grid_count(width).ceil_div(region_size) {

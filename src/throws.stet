@@ -5,7 +5,7 @@ import random { Rng }
 import cpu/simd512
 import ./dice { Dice, Landing, tolerance }
 import ./faces { FaceSet }
-import ./grid { Dots, distance, orientation_count }
+import ./grid { Dots, distance, max_cells, orientation_count }
 import ./rolls { Batch, Odds, batch_size }
 
 pub type Percent = F64 where 0.0 <= it <= 100.0, "must be from 0 to 100"
@@ -22,7 +22,7 @@ pub type Outcome = right | refused | wrong_turn | wrong_face
 // How many throws had each Outcome.
 pub type Counts = [Int; 4]
 
-pub data Tally { by_wrong_dots: [Counts; 65] = [[0; 4]; 65] }
+pub data Tally { by_wrong_dots: [Counts; max_cells + 1] = [[0; 4]; max_cells + 1] }
 
 // A core takes at least this many throws at a time.
 const min_share = 8 * batch_size
