@@ -3,9 +3,6 @@ import cpu/simd512
 import ./grid { Dots, Forms, Width, distance, fits, orient, orientation_count }
 import ./nearby
 
-// A candidate is compared with this many of the newest faces before it's looked up.
-const recent_faces = 256
-
 // The fewest places in which any two forms may differ.
 pub type Spacing = Int where it >= 1, "must be at least 1"
 
@@ -16,11 +13,15 @@ pub type FaceSet {
   index: nearby.Index,
 }
   claim every face in @faces { is_face(face, @width) }
-  // Any two forms are far enough apart, whether they belong to one face or to two.
   claim every face in @faces { is_self_apart(face, @spacing) }
-  tested claim every i in 0..@faces.size {
+
+// Whether the forms of different faces are far enough apart too. That depends on what `offer` is
+// told.
+pub spec fn FaceSet.is_spaced(self) -> Bool {
+  every i in 0..@faces.size {
     every j in 0..i { are_apart(@faces[i], @faces[j], @spacing) }
   }
+}
 
 spec fn is_face(face: Forms, width: Width) -> Bool {
   fits(face[0], width) and every p in 0..8 { face[p] == orient(face[0], width, p) }
@@ -49,24 +50,41 @@ pub fn FaceSet.new(width: Width, spacing: Spacing, expected: u16 = 0) -> FaceSet
 // The caller may already have found that it's clear of the first `cleared` faces.
 pub fn FaceSet.offer(edit self, candidate: Dots, cleared: Size = 0) -> Bool {
   require fits(candidate, @width), cleared <= @faces.size
-  tested claim result
-    == (is_lopsided(candidate, @width, @spacing) and is_clear_of(candidate, old @faces, @spacing))
+  claim if is_clear_of(candidate, (old @faces)[..cleared], @spacing) {
+    result
+      == (is_lopsided(candidate, @width, @spacing) and is_clear_of(candidate, old @faces, @spacing))
+  }
+
+  claim if (old self).is_spaced() and is_clear_of(candidate, (old @faces)[..cleared], @spacing) {
+    @is_spaced()
+  }
+
   claim @faces == if result { old @faces + [grid.all_forms(candidate, @width)] } else { old @faces }
 
-  recent = max(cleared, @faces.size - recent_faces)
-  if not is_clear_of(candidate, @faces[recent..], @spacing) { return false }
+  if not is_clear_of(candidate, @faces[cleared..], @spacing) { return false }
   if not is_lopsided(candidate, @width, @spacing) { return false }
-  if recent > cleared and @has_form_near(candidate, @spacing - 1) { return false }
 
   face = grid.all_forms(candidate, @width)
   proof upright_decides_own(face, @width, @spacing)
+  prove if is_clear_of(candidate, @faces[..cleared], @spacing) {
+    is_clear_of(candidate, @faces, @spacing)
+  }
+
+  prove if is_clear_of(candidate, @faces, @spacing) {
+    every kept in @faces { are_apart(face, kept, @spacing) }
+  } by {
+    prove every kept in @faces { are_apart(face, kept, @spacing) } by {
+      upright_decides(face, kept, @width, @spacing)
+    }
+  }
+
   @faces.push(face)
   @index.add(face)
   true
 }
 
 // Whether any form of any face is at most `radius` from a grid.
-pub simd fn FaceSet.has_form_near(self, dots: Dots, radius: Int) -> Bool {
+pub simd fn FaceSet.has_form_near(self, dots: Dots, radius: Size) -> Bool {
   simd512.enable()
   if nearby.is_worth_using(radius, @faces.size) { return @index.has_form_near(dots, radius) }
 
@@ -107,7 +125,7 @@ simd fn is_clear_of(dots: Dots, faces: [Forms], spacing: Spacing) -> Bool {
 
 // Only the upright candidate is compared with anything. That's enough, since any two forms can be
 // turned together until one of them is upright.
-pub proof fn upright_decides(face: Forms, kept: Forms, width: Width, spacing: Int) {
+proof fn upright_decides(face: Forms, kept: Forms, width: Width, spacing: Int) {
   require is_face(face, width), is_face(kept, width)
   require every q in 0..8 { distance(face[0], kept[q]) >= spacing }
   claim are_apart(face, kept, spacing)

@@ -16,6 +16,7 @@ const max_blocks_ahead = 512
 pub fn find_faces(width: Width, spacing: Spacing, wanted: Int) -> FaceSet {
   require wanted >= 1
   claim result.width == width, result.spacing == spacing
+  tested claim result.is_spaced()
 
   // A list that grows leaves its old copies behind, while room that's never used takes no memory.
   var set = FaceSet.new(width, spacing, u16.of(wanted) else u16.max_value()), ahead = 1
