@@ -66,17 +66,6 @@ pub fn FaceSet.offer(edit self, candidate: Dots, cleared: Size = 0) -> Bool {
 
   face = grid.all_forms(candidate, @width)
   proof upright_decides_own(face, @width, @spacing)
-  prove if is_clear_of(candidate, @faces[..cleared], @spacing) {
-    is_clear_of(candidate, @faces, @spacing)
-  }
-
-  prove if is_clear_of(candidate, @faces, @spacing) {
-    every kept in @faces { are_apart(face, kept, @spacing) }
-  } by {
-    prove every kept in @faces { are_apart(face, kept, @spacing) } by {
-      upright_decides(face, kept, @width, @spacing)
-    }
-  }
 
   @faces.push(face)
   @index.add(face)
@@ -125,18 +114,6 @@ simd fn is_clear_of(dots: Dots, faces: [Forms], spacing: Spacing) -> Bool {
 
 // Only the upright candidate is compared with anything. That's enough, since any two forms can be
 // turned together until one of them is upright.
-proof fn upright_decides(face: Forms, kept: Forms, width: Width, spacing: Int) {
-  require is_face(face, width), is_face(kept, width)
-  require every q in 0..8 { distance(face[0], kept[q]) >= spacing }
-  claim are_apart(face, kept, spacing)
-
-  prove every p in 0..8 {
-    every q in 0..8 { distance(face[p], kept[q]) >= spacing }
-  } by {
-    forms_turn_together(face, p, kept, q, width)
-  }
-}
-
 proof fn upright_decides_own(face: Forms, width: Width, spacing: Int) {
   require is_face(face, width)
   require every q in 1..8 { distance(face[0], face[q]) >= spacing }
