@@ -118,10 +118,16 @@ inline fn Region.forms(self, number: Int) -> Forms {
 
   var forms: Forms = [0; orientation_count]
   for place in 0..5 {
-    part = @digit_forms[64 * place + (number >> (6 * place)) % 64]
-    for p in 0..orientation_count { forms[p] |= part[p] }
+    forms = joined(forms, @digit_forms[64 * place + (number >> (6 * place)) % 64])
   }
 
+  forms
+}
+
+// Returns the forms of the grid that has the dots of both.
+inline fn joined(a: Forms, b: Forms) -> Forms {
+  var forms = a
+  for p in 0..orientation_count { forms[p] |= b[p] }
   forms
 }
 
@@ -152,9 +158,10 @@ simd fn Region.check_survivors(self, set: FaceSet, sieve: Sieve, start: Size) ->
   var candidates = List<Dots>(), at = start % block_size
   while sieve.next_survivors(at) is some((first, survivors)) and base + first < @size {
     at = first + 64
+    shared_forms = @forms(base + first)
     var left = survivors
     while left != 0 {
-      forms = @forms(base + first + left.trailing_zeros())
+      forms = joined(shared_forms, @digit_forms[left.trailing_zeros()])
       left &= left - 1
       dots = forms[0]
       is_lopsided = which_forms(p => u64(distance(dots, forms[p])) < spacing) == 1
