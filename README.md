@@ -54,26 +54,45 @@ couldn't write its output. Five six-sided dice can have a distance of up to 4 on
 8 on 5 by 5, and 14 on 6 by 6.
 
 ## Speed
-A grid is one 64-bit word, and the search rules out up to 4,096 of them at a time (src/sieve.stet).
-On four cores, the default run takes about 10 ms, and 100 million throws take about 4 s. Walking all
-69 billion grids of 6 by 6 takes 1 to 2 s at a distance of 13 or more. Time grows with the number of
-faces kept: that walk takes about 45 s at a distance of 10, where it keeps 2,169.
+A grid is one 64-bit word. The search sieves 262,144 of them at a time (src/sieve.stet), and looks up
+the few survivors among the faces (src/region.stet, src/nearby.stet). Throws are rolled eight at a
+time (src/rolls.stet), and only those dirty enough to be mistaken are looked up.
+
+These are for six-sided dice, on four busy shared cores with AVX-512. Quiet ones took about a third
+less time, and a build with only AVX2 takes about twice as long.
+
+| Grid | Distance | Dice | Throws | Time | Memory |
+|-|-|-|-|-|-|
+| 5 | 7 | 5 | 100,000 | 3 ms | 2.8 MB |
+| 5 | 7 | 5 | 100 million | 490 ms | 2.8 MB |
+| 6 | 14 | 5 | 100,000 | 30 ms | 2.8 MB |
+| 6 | 15 | 5 | None, as all 69 billion grids yield too few faces | 80 ms | 2.9 MB |
+| 6 | 12 | 30 | 20 million, with 10% crumbs | 170 ms | 2.9 MB |
+| 6 | 10 | 200 | 5 million, with 10% crumbs | 100 ms | 3.2 MB |
+| 6 | 7 | 2,000 | 1 million | 100 ms | 4.8 MB |
+
+At a distance of 6 or less, faces come so close together that the search mostly runs on one core.
 
 ## What's proved
-- Any two faces, however turned or mirrored, are at least the chosen distance apart, and so is each
-  face from its own other forms. No face is dealt twice.
 - The bit tricks really do turn and mirror a grid.
-- A reading with fewer wrong dots than half the distance gives the right die, face and orientation.
-  A reading is only ever mistaken if it has more wrong dots than half the distance.
-- A grid that's offered to the set of faces is kept exactly when it's far enough from them and from
-  its own forms.
+- Each face is at least the chosen distance from its own turned and mirrored forms.
+- The search offers a grid to the set of faces, and says which older faces it has already compared
+  it with. If it's right about those, the grid is kept exactly when it's far enough from all the
+  faces and from its own forms, and any two faces stay the chosen distance apart, however turned or
+  mirrored. That the search is right about them is only tested.
+- The reader only answers with a face that's less than half the distance from what it saw.
+- If the faces are the chosen distance apart, then no face is dealt twice, a reading with fewer wrong
+  dots than half the distance gives the right die, face and orientation, and a reading is only ever
+  mistaken if it has more than half.
 - Dealing fails exactly when the set has too few faces.
-- A throw is judged right exactly when die, face and orientation all match, and refused exactly when
-  the reader gave no answer.
+- A single throw is judged right exactly when die, face and orientation all match, and refused
+  exactly when the reader gave no answer.
 
 ## What's only tested
-- That the search offers every grid that could be kept, in order. It's compared with a plain walk,
-  and with known results for 5 by 5 and 6 by 6.
-- The odds of crumbs and smudges, adding up the throws, and the report's text.
+- That different faces are the chosen distance apart, and that the search passes over no grid that
+  could be kept. It's compared with a plain walk, and with known results for 5 by 5 and 6 by 6.
+- The report's counts. They come from batches of throws that don't go through the proved reader, and
+  are compared with those from making, reading and judging each throw singly.
+- The odds of crumbs and smudges, and the report's text.
 - Reading the options, and both drawings. test/full_size.py reads the faces back from the drawings,
   and measures their distances again.
