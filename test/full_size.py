@@ -110,3 +110,4 @@ check_known("--grid 6 --distance 8 --dice 1000 --throws 100000 --crumbs 50 --smu
 check_known("--grid 6 --distance 12 --dice 1000", "c22d5bec47fbcb00", exit_code=1)
 check_known("--grid 6 --distance 17", "90c4df3dc96fa335", exit_code=1)
 check_known("--grid 6 --distance 12 --dice 1 --faces 270 --throws 1000003 --crumbs 100 --smudges 33.3 --seed 77", "7357eff5355ff960", exit_code=1)
+check_known("--grid 6 --distance 12 --dice 1 --faces 238 --throws 1000003 --crumbs 100 --smudges 33.3 --seed 77", "12f91e4310ff05b0")
