@@ -1,6 +1,6 @@
 // A set of faces that are all far enough apart.
 import cpu/simd512
-import ./grid { Dots, Forms, Width, distance, fits, orient, orientation_count }
+import ./grid { Dots, Forms, Width, distance, fits, is_face, is_near, orient, orientation_count }
 import ./nearby
 
 // The fewest places in which any two forms may differ.
@@ -14,6 +14,7 @@ pub type FaceSet {
 }
   claim every face in @faces { is_face(face, @width) }
   claim every face in @faces { is_self_apart(face, @spacing) }
+  claim @index.width == @width and @index.faces == @faces
 
 // Whether the forms of different faces are far enough apart too. That depends on what `offer` is
 // told.
@@ -21,10 +22,6 @@ pub spec fn FaceSet.is_spaced(self) -> Bool {
   every i in 0..@faces.size {
     every j in 0..i { are_apart(@faces[i], @faces[j], @spacing) }
   }
-}
-
-spec fn is_face(face: Forms, width: Width) -> Bool {
-  fits(face[0], width) and every p in 0..8 { face[p] == orient(face[0], width, p) }
 }
 
 spec fn is_self_apart(face: Forms, spacing: Int) -> Bool {
@@ -74,12 +71,25 @@ pub fn FaceSet.offer(edit self, candidate: Dots, cleared: Size = 0) -> Bool {
 
 // Whether any form of any face is at most `radius` from a grid.
 pub simd fn FaceSet.has_form_near(self, dots: Dots, radius: Size) -> Bool {
+  claim if fits(dots, @width) { result == is_near(dots, @faces, radius) }
+
   simd512.enable()
   if nearby.is_worth_using(radius, @faces.size) { return @index.has_form_near(dots, radius) }
 
   var nearest = [u64.max_value(); orientation_count]
-  for face in @faces {
-    for p in 0..orientation_count { nearest[p] = min(nearest[p], u64(distance(dots, face[p]))) }
+  for done, face in @faces {
+    invariant every p in 0..8 {
+      (nearest[p] <= radius) == any i in 0..done { distance(dots, @faces[i][p]) <= radius }
+    }
+
+    spec before = nearest
+    for p in 0..orientation_count {
+      invariant every q in 0..8 {
+        nearest[q] == if q < p { min(before[q], u64(distance(dots, face[q]))) } else { before[q] }
+      }
+
+      nearest[p] = min(nearest[p], u64(distance(dots, face[p])))
+    }
   }
 
   limit = u64(radius)

@@ -1,6 +1,8 @@
 // Square grids of dots, each packed into one word, and the eight ways to turn or mirror them.
 part proofs/grid
 
+import ./proofs/words
+
 // The cell in row r and column c is bit 8 * r + c, whatever the size of the grid. Row 0 is the top,
 // and column 0 is the left.
 pub type Dots = u64
@@ -70,9 +72,24 @@ pub inline fn all_forms(dots: Dots, width: Width) -> Forms {
   ]
 }
 
+// Whether these are the eight forms of one grid.
+pub spec fn is_face(face: Forms, width: Width) -> Bool {
+  fits(face[0], width) and every p in 0..8 { face[p] == orient(face[0], width, p) }
+}
+
+// Whether some form of one of these faces is at most `radius` from a grid.
+pub spec fn is_near(dots: Dots, faces: [Forms], radius: Int) -> Bool {
+  any face in faces {
+    any p in 0..8 { distance(dots, face[p]) <= radius }
+  }
+}
+
 // Returns a bit for each orientation that passes a test. In a `simd fn`, all eight are tested at
 // once.
 pub inline fn which_forms(test: fn(Orientation) -> Bool) -> u8 {
+  claim every p in 0..8 { has_bit(result, p) == test(p) }
+  claim (result != 0) == any p in 0..8 { test(p) }
+
   var passed: u8 = 0
   for p in 0..orientation_count {
     passed |= if test(p) { u8(1) << p } else { 0 }
@@ -145,4 +162,22 @@ pub proof fn turned_together(
   orient_turns_and_mirrors(b, width, relative(base, other))
   relative_turns_back(b, seen, base, other, width)
   orient_keeps_distance(a, seen, width, base)
+}
+
+// Returns how a grid in orientation `first` lies once it has been given orientation `then` too.
+pub spec fn combined(first: Orientation, then: Orientation) -> Orientation {
+  claim relative(then, result) == first
+
+  turns = if then < 4 { 8 + then + first } else { 8 + then - first }
+  turns % 4 + if (first < 4) == (then < 4) { 0 } else { 4 }
+}
+
+// However a face's form is turned or mirrored, that gives another of its forms.
+pub proof fn forms_are_closed(face: Forms, first: Orientation, then: Orientation, width: Width) {
+  require is_face(face, width)
+  claim fits(face[first], width)
+  claim orient(face[first], width, then) == face[combined(first, then)]
+
+  orient_turns_and_mirrors(face[0], width, first)
+  relative_turns_back(face[0], face[first], then, combined(first, then), width)
 }

@@ -2,7 +2,7 @@
 part of grid
 
 // Turning or mirroring two grids alike leaves them as far apart as they were.
-proof fn orient_keeps_distance(a: Dots, b: Dots, width: Width, orientation: Orientation) {
+pub proof fn orient_keeps_distance(a: Dots, b: Dots, width: Width, orientation: Orientation) {
   require fits(a, width), fits(b, width)
   claim distance(orient(a, width, orientation), orient(b, width, orientation)) == distance(a, b)
 
@@ -58,7 +58,6 @@ proof fn relative_turns_back(
   prove form(dots, width, other) == orient(dots, width, other)
 }
 
-// A proof by bits can't compare whole words once their bits are shuffled, so it goes bit by bit.
 proof fn forms_turn_back(dots: Dots, base: Orientation, other: Orientation, width: Width) {
   require fits(dots, width)
   claim form(form(dots, width, relative(base, other)), width, base) == form(dots, width, other)
@@ -67,15 +66,10 @@ proof fn forms_turn_back(dots: Dots, base: Orientation, other: Orientation, widt
       == has_bit(form(dots, width, other), k)
   } by bits
 
-  same_bits_are_equal(
+  words.same_bits_are_equal(
     form(form(dots, width, relative(base, other)), width, base),
     form(dots, width, other),
   )
-}
-
-proof fn same_bits_are_equal(a: Dots, b: Dots) {
-  require every k in 0..64 { has_bit(a, k) == has_bit(b, k) }
-  claim a == b by bits
 }
 
 // The same as `orient`, but hidden, so that a proof doesn't split into each of its cases.
