@@ -75,22 +75,18 @@ At a distance of 6 or less, faces come so close together that the search mostly 
 
 ## What's proved
 - The bit tricks really do turn and mirror a grid.
-- Each face is at least the chosen distance from its own turned and mirrored forms.
-- The search offers a grid to the set of faces, and says which older faces it has already compared
-  it with. If it's right about those, the grid is kept exactly when it's far enough from all the
-  faces and from its own forms, and any two faces stay the chosen distance apart, however turned or
-  mirrored. That the search is right about them is only tested.
+- Any two faces are at least the chosen distance apart, however they're turned or mirrored, and so is
+  each face from its own turned and mirrored forms. So no face is dealt twice.
+- A reading with fewer wrong dots than half the distance gives the right die, face and orientation.
+  A reading is only ever mistaken if it has more than half.
 - The reader only answers with a face that's less than half the distance from what it saw.
-- If the faces are the chosen distance apart, then no face is dealt twice, a reading with fewer wrong
-  dots than half the distance gives the right die, face and orientation, and a reading is only ever
-  mistaken if it has more than half.
 - Dealing fails exactly when the set has too few faces.
 - A single throw is judged right exactly when die, face and orientation all match, and refused
   exactly when the reader gave no answer.
 
 ## What's only tested
-- That different faces are the chosen distance apart, and that the search passes over no grid that
-  could be kept. It's compared with a plain walk, and with known results for 5 by 5 and 6 by 6.
+- That the search passes over no grid that could be kept. It's compared with a plain walk, and with
+  known results for 5 by 5 and 6 by 6.
 - The report's counts. They come from batches of throws that don't go through the proved reader, and
   are compared with those from making, reading and judging each throw singly.
 - The odds of crumbs and smudges, and the report's text.

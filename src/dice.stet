@@ -45,9 +45,7 @@ pub fn Dice.dots(self, landing: Landing) -> Dots {
 pub fn Dice.read(self, seen: Dots) -> Landing? {
   // Fewer wrong dots than half the spacing always give the right die, face and orientation.
   claim every landing: Landing {
-    if @set.is_spaced() and @has(landing) and 2 * distance(seen, @dots(landing)) < @set.spacing {
-      result == landing
-    }
+    if @has(landing) and 2 * distance(seen, @dots(landing)) < @set.spacing { result == landing }
   }
 
   // It never guesses, and never names a die or a face that doesn't exist.
@@ -83,13 +81,13 @@ simd fn find_form(faces: [Forms], seen: Dots, radius: Int) -> (Size, Orientation
 
 // No face is dealt twice, and no two ways for any dice to land look closer than the spacing.
 pub proof fn landings_are_apart(dice: Dice, a: Landing, b: Landing) {
-  require dice.set.is_spaced(), dice.has(a), dice.has(b), a != b
+  require dice.has(a), dice.has(b), a != b
   claim distance(dice.dots(a), dice.dots(b)) >= dice.set.spacing
 }
 
 // A player is never given the wrong result unless more than half the spacing's dots were wrong.
 pub proof fn mistakes_need_heavy_dirt(dice: Dice, landing: Landing, seen: Dots) {
-  require dice.set.is_spaced(), dice.has(landing)
+  require dice.has(landing)
   claim if dice.read(seen) is some(answer) and answer != landing {
     2 * distance(seen, dice.dots(landing)) > dice.set.spacing
   }

@@ -13,16 +13,12 @@ pub type FaceSet {
   index: nearby.Index,
 }
   claim every face in @faces { is_face(face, @width) }
+  // Any two forms are far enough apart, whether they belong to one face or to two.
   claim every face in @faces { is_self_apart(face, @spacing) }
-  claim @index.width == @width and @index.faces == @faces
-
-// Whether the forms of different faces are far enough apart too. That depends on what `offer` is
-// told.
-pub spec fn FaceSet.is_spaced(self) -> Bool {
-  every i in 0..@faces.size {
+  claim every i in 0..@faces.size {
     every j in 0..i { are_apart(@faces[i], @faces[j], @spacing) }
   }
-}
+  claim @index.width == @width and @index.faces == @faces
 
 spec fn is_self_apart(face: Forms, spacing: Int) -> Bool {
   every p in 0..8 {
@@ -44,18 +40,16 @@ pub fn FaceSet.new(width: Width, spacing: Spacing, expected: u16 = 0) -> FaceSet
 }
 
 // Keeps the candidate if it's far enough from its own other forms, and from every form in the set.
-// The caller may already have found that it's clear of the first `cleared` faces.
+// It isn't compared with the first `cleared` faces, so the caller has to prove it clear of those.
 pub fn FaceSet.offer(edit self, candidate: Dots, cleared: Size = 0) -> Bool {
   require fits(candidate, @width), cleared <= @faces.size
-  claim if is_clear_of(candidate, (old @faces)[..cleared], @spacing) {
-    result
-      == (is_lopsided(candidate, @width, @spacing) and is_clear_of(candidate, old @faces, @spacing))
+  proved require if fits(candidate, @width) {
+    not is_near(candidate, @faces[..cleared], @spacing - 1)
   }
 
-  claim if (old self).is_spaced() and is_clear_of(candidate, (old @faces)[..cleared], @spacing) {
-    @is_spaced()
-  }
-
+  claim result
+    == (is_lopsided(candidate, @width, @spacing)
+      and not is_near(candidate, old @faces, @spacing - 1))
   claim @faces == if result { old @faces + [grid.all_forms(candidate, @width)] } else { old @faces }
 
   if not is_clear_of(candidate, @faces[cleared..], @spacing) { return false }
@@ -63,10 +57,19 @@ pub fn FaceSet.offer(edit self, candidate: Dots, cleared: Size = 0) -> Bool {
 
   face = grid.all_forms(candidate, @width)
   proof upright_decides_own(face, @width, @spacing)
+  prove not is_near(candidate, @faces, @spacing - 1)
+  prove every kept in @faces { are_apart(face, kept, @spacing) } by {
+    upright_decides(face, kept, @width, @spacing)
+  }
 
   @faces.push(face)
   @index.add(face)
   true
+}
+
+// Whether a grid is far enough from every form in the set.
+pub spec fn FaceSet.is_clear(self, dots: Dots) -> Bool {
+  not fits(dots, @width) or not is_near(dots, @faces, @spacing - 1)
 }
 
 // Whether any form of any face is at most `radius` from a grid.
@@ -109,9 +112,7 @@ pub inline fn is_lopsided(dots: Dots, width: Width, spacing: Spacing) -> Bool {
 
 // It starts from the newest face, which is the likeliest to be close to the next candidate.
 simd fn is_clear_of(dots: Dots, faces: [Forms], spacing: Spacing) -> Bool {
-  claim result == every face in faces {
-    every form in face { distance(dots, form) >= spacing }
-  }
+  claim result == not is_near(dots, faces, spacing - 1)
 
   simd512.enable()
   limit = u64(spacing)
@@ -124,6 +125,18 @@ simd fn is_clear_of(dots: Dots, faces: [Forms], spacing: Spacing) -> Bool {
 
 // Only the upright candidate is compared with anything. That's enough, since any two forms can be
 // turned together until one of them is upright.
+proof fn upright_decides(face: Forms, kept: Forms, width: Width, spacing: Int) {
+  require is_face(face, width), is_face(kept, width)
+  require every q in 0..8 { distance(face[0], kept[q]) >= spacing }
+  claim are_apart(face, kept, spacing)
+
+  prove every p in 0..8 {
+    every q in 0..8 { distance(face[p], kept[q]) >= spacing }
+  } by {
+    forms_turn_together(face, p, kept, q, width)
+  }
+}
+
 proof fn upright_decides_own(face: Forms, width: Width, spacing: Int) {
   require is_face(face, width)
   require every q in 1..8 { distance(face[0], face[q]) >= spacing }

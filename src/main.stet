@@ -52,6 +52,10 @@ fn main() -> u8 {
 }
 
 fn print_results(dice: Dice, options: Options) {
+  // The rules that Dice keeps are about the distance that was asked for.
+  proved require dice.set.width == options.grid, dice.set.spacing == options.distance
+  proved require dice.die_count == options.dice, dice.faces_per_die == options.faces
+
   var output = report.describe_design(dice)
   drawing.draw_dice(dice, edit output, text => io.write_stdout(text))
   if options.throws > 0 {

@@ -36,6 +36,10 @@ data Plan { bottom_distance: u64, effort: Effort }
 // A block's grids that fit the set, in order. It has none from `stopped_at` on.
 pub data Sifted { candidates: List<Dots>, stopped_at: Dots? = none }
 
+pub spec fn Sifted.is_clear_of(self, set: FaceSet) -> Bool {
+  every dots in @candidates { set.is_clear(dots) }
+}
+
 // It has no forms until they're added.
 pub fn Region.new(set: FaceSet, bottom_row: Int) -> Region {
   is_interleaved = is_worth_interleaving(set, bottom_row)
@@ -133,11 +137,15 @@ inline fn joined(a: Forms, b: Forms) -> Forms {
 
 // Sifts from each of these grids to the end of its block. Blocks that have nothing are left out.
 pub fn Region.sift(self, set: FaceSet, starts: [Dots]) -> List<Sifted> {
+  claim every block in result { block.is_clear_of(set) }
+
   jobs = starts.chunks(starts.size.ceil_div(max_jobs)).list()
   parallel.map(jobs, job => @sift_in_turn(set, job)).flatten()
 }
 
 fn Region.sift_in_turn(self, set: FaceSet, starts: [Dots]) -> List<Sifted> {
+  claim every block in result { block.is_clear_of(set) }
+
   var sieve = Sieve.new(), found = List<Sifted>()
   for start in starts {
     number = Int(@layout.number(start) % region_size)
@@ -150,6 +158,8 @@ fn Region.sift_in_turn(self, set: FaceSet, starts: [Dots]) -> List<Sifted> {
 }
 
 simd fn Region.check_survivors(self, set: FaceSet, sieve: Sieve, start: Size) -> Sifted {
+  claim result.is_clear_of(set)
+
   simd512.enable()
 
   // Beyond this many, it's quicker to keep some and sift again.

@@ -16,7 +16,7 @@ const max_blocks_ahead = 512
 pub fn find_faces(width: Width, spacing: Spacing, wanted: Int) -> FaceSet {
   require wanted >= 1
   claim result.width == width, result.spacing == spacing
-  tested claim result.is_spaced()
+  claim result.faces.size <= wanted
 
   // A list that grows leaves its old copies behind, while room that's never used takes no memory.
   var set = FaceSet.new(width, spacing, u16.of(wanted) else u16.max_value()), ahead = 1
@@ -48,7 +48,8 @@ fn keep_from_blocks(
   take starts: List<Dots>,
   wanted: Int,
 ) -> Int {
-  claim set.width == old set.width, set.spacing == old set.spacing
+  proved require set.faces.size < wanted
+  claim set.width == old set.width, set.spacing == old set.spacing, set.faces.size <= wanted
 
   var unfinished = starts, offered = 0
   while not unfinished.is_empty() {
@@ -60,6 +61,8 @@ fn keep_from_blocks(
     var ready = List<Dots>()
     unfinished.clear()
     for block in found {
+      invariant every dots in ready { set.is_clear(dots) }
+
       count = block.candidates.partition_point(dots => dots < horizon)
       ready.extend(block.candidates[..count])
       if (block.candidates.get(count) else block.stopped_at) is some(next) { unfinished.push(next) }
@@ -67,7 +70,14 @@ fn keep_from_blocks(
 
     offered += ready.size
     if region.is_interleaved { ready.sort() }
+    prove every dots in ready { set.is_clear(dots) }
+    spec sifted = set
     for dots in ready {
+      invariant sifted.faces.is_prefix_of(set.faces) and set.faces.size < wanted
+      invariant set.width == sifted.width and set.spacing == sifted.spacing
+
+      prove set.faces[..cleared] == sifted.faces
+      prove sifted.is_clear(dots)
       if not set.offer(dots, cleared) { continue }
       if set.faces.size == wanted { return offered }
     }

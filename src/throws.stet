@@ -95,9 +95,7 @@ inline fn judge_dirty(set: FaceSet, face: Int, seen: Dots) -> Outcome {
 // This defines a throw. The batches are a faster way to get the same ones.
 fn throw_once(dice: Dice, dirt: Dirt, seed: u64, index: Int) -> Throw {
   claim dice.has(result.landing) and result.clean == dice.dots(result.landing)
-  claim if dice.set.is_spaced() and 2 * result.wrong_dots() < dice.set.spacing {
-    result.outcome() == :right
-  }
+  claim if 2 * result.wrong_dots() < dice.set.spacing { result.outcome() == :right }
 
   var rng = random.stream(seed, index)
   landing = Landing {
