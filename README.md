@@ -81,14 +81,14 @@ At a distance of 6 or less, faces come so close together that the search mostly 
   A reading is only ever mistaken if it has more than half.
 - The reader only answers with a face that's less than half the distance from what it saw.
 - Dealing fails exactly when the set has too few faces.
-- A single throw is judged right exactly when die, face and orientation all match, and refused
-  exactly when the reader gave no answer.
+- Each throw that's rolled is counted once, in the row for its wrong dots and the column that the
+  reader's answer gives. It's right exactly when die, face and orientation all match, and refused
+  exactly when the reader has no answer. The counts add up to `--throws`.
 
 ## What's only tested
 - That the search passes over no grid that could be kept. It's compared with a plain walk, and with
   known results for 5 by 5 and 6 by 6.
-- The report's counts. They come from batches of throws that don't go through the proved reader, and
-  are compared with those from making, reading and judging each throw singly.
+- That the batches roll the same throws as making each singly does.
 - The odds of crumbs and smudges, and the report's text.
 - Reading the options, and both drawings. test/full_size.py reads the faces back from the drawings,
   and measures their distances again.

@@ -38,15 +38,30 @@ pub fn Dice.has(self, landing: Landing) -> Bool {
 pub fn Dice.dots(self, landing: Landing) -> Dots {
   require @has(landing)
 
-  @set.faces[landing.face * @die_count + landing.die][landing.orientation]
+  @set.faces[@place(landing)][landing.orientation]
+}
+
+// Returns where a landing's face is in the set.
+pub inline fn Dice.place(self, landing: Landing) -> Int {
+  require @has(landing)
+  claim 0 <= result < @set.faces.size
+  claim result % @die_count == landing.die and result / @die_count == landing.face
+
+  landing.face * @die_count + landing.die
 }
 
 // Returns the landing that's less than half the spacing from what was seen, or refuses.
 pub fn Dice.read(self, seen: Dots) -> Landing? {
+  claim never panics
+  claim terminates
+
   // Fewer wrong dots than half the spacing always give the right die, face and orientation.
   claim every landing: Landing {
     if @has(landing) and 2 * distance(seen, @dots(landing)) < @set.spacing { result == landing }
   }
+
+  // It refuses just when no form is that close.
+  claim (result is none) == not grid.is_near(seen, @set.faces, tolerance(@set.spacing))
 
   // It never guesses, and never names a die or a face that doesn't exist.
   claim if result is some(answer) {
@@ -54,7 +69,18 @@ pub fn Dice.read(self, seen: Dots) -> Landing? {
   }
 
   (index, orientation) = try find_form(@set.faces, seen, tolerance(@set.spacing))
-  Landing { die: index % @die_count, face: index / @die_count, orientation }
+  found = Landing { die: index % @die_count, face: index / @die_count, orientation }
+  prove @has(found) and @place(found) == index
+
+  // Two landings can't both be this close.
+  prove every other: Landing {
+    if @has(other) and other != found { 2 * distance(seen, @dots(other)) > @set.spacing }
+  } by {
+    landings_are_apart(self, found, other)
+    no_shortcut(@dots(found), seen, @dots(other))
+  }
+
+  found
 }
 
 // Returns the most wrong dots that a reading can have and still be sure to be right.

@@ -1,7 +1,7 @@
 // Rolls a batch of throws in vectors. Each lands and gets dirty just as in `throws.throw_once`.
 import cpu/simd512
 import ./dice { Dice }
-import ./grid { Dots, Forms }
+import ./grid { Dots, Forms, Width, fits }
 import ./streams { Row, Streams, lanes }
 
 pub const batch_size = 512
@@ -38,14 +38,42 @@ pub type Batch {
   stragglers: [u8; batch_rows] = [0; batch_rows],
   pub readonly wrong_dots: [u8; batch_size] = [0; batch_size],
 }
+  claim every row in 0..batch_rows {
+    every k in 0..lanes { @wrong_dots[row * lanes + k] == @wrong[row][k].count_ones() }
+  }
 
 pub inline fn Batch.new() -> Batch { Batch {} }
 
 // Returns the place in the set of the face that a throw landed on.
-pub inline fn Batch.face(self, throw: Size) -> Int { Int(@faces[throw / lanes][throw % lanes]) }
+pub inline fn Batch.face(self, throw: Size) -> u64 {
+  require throw < batch_size
+  claim never panics
+
+  @faces[throw / lanes][throw % lanes]
+}
 
 pub inline fn Batch.seen(self, throw: Size) -> Dots {
+  require throw < batch_size
+  claim never panics
+
   @clean[throw / lanes][throw % lanes] ^ @wrong[throw / lanes][throw % lanes]
+}
+
+// Returns the dots that the table would have seen through clean glass.
+pub spec fn Batch.clean_dots(self, throw: Size) -> Dots {
+  require throw < batch_size
+  claim @wrong_dots[throw] == grid.distance(@seen(throw), result)
+
+  @clean[throw / lanes][throw % lanes]
+}
+
+// Whether a throw landed on a form of the face that it names, and has no dirt outside the grid.
+pub spec fn Batch.is_throw_of(self, dice: Dice, throw: Size) -> Bool {
+  require throw < batch_size
+
+  @face(throw) < dice.set.faces.size
+    and dice.set.faces[Int(@face(throw))].has(@clean_dots(throw))
+    and fits(@seen(throw), dice.set.width)
 }
 
 // Rolls `count` throws from number `first` on. Returns false in the rare case that they may not be
@@ -60,6 +88,9 @@ pub fn Batch.roll(
   count: Int,
 ) -> Bool {
   require 0 <= count <= batch_size
+  claim if result {
+    every throw in 0..count { @is_throw_of(dice, throw) }
+  }
 
   die_count = u32.of(dice.die_count) else return false
   faces_per_die = u32.of(dice.faces_per_die) else return false
@@ -70,6 +101,17 @@ pub fn Batch.roll(
   if not @land(rows, dice.set.faces, die_count, faces_per_die) { return false }
   @get_dirty(rows, grid.all_cells(dice.set.width), crumbs, smudges)
   @redo_stragglers(grid.all_cells(dice.set.width), crumbs, smudges)
+  prove every throw in 0..count { @is_throw_of(dice, throw) } by {
+    (row, k) = (throw / lanes, throw % lanes)
+    prove row < rows
+    dirty_form_fits(
+      dice.set.faces[Int(@face(throw))],
+      @clean[row][k],
+      @wrong[row][k],
+      dice.set.width,
+    )
+  }
+
   true
 }
 
@@ -85,6 +127,8 @@ simd fn Batch.land(
   die_count: u32,
   faces_per_die: u32,
 ) -> Bool {
+  claim every row in 0..rows { are_forms(@clean[row], faces, @faces[row]) }
+
   simd512.enable()
   var margin: Row = [1; lanes], turns = [[u64(0); lanes]; batch_rows]
   for row in 0..rows {
@@ -97,13 +141,19 @@ simd fn Batch.land(
     @streams[row] = streams
   }
 
-  for row in 0..rows { @clean[row] = look_up(faces, @faces[row], turns[row]) }
+  for row in 0..rows {
+    invariant every done in 0..row { are_forms(@clean[done], faces, @faces[done]) }
+
+    @clean[row] = look_up(faces, @faces[row], turns[row])
+  }
+
   not margin.has(0)
 }
 
 // The top three bits of a draw are what `Rng.below(8)` makes of it.
 inline fn look_up(faces: [Forms], places: Row, turns: Row) -> Row {
   require every k in 0..lanes { places[k] < u64(faces.size) }
+  claim are_forms(result, faces, places)
 
   var forms: Row = [0; lanes]
   for k in 0..lanes { forms[k] = faces[Int(places[k])][Int(turns[k] >> 61)] }
@@ -112,9 +162,14 @@ inline fn look_up(faces: [Forms], places: Row, turns: Row) -> Row {
 
 // Draws just the usual digits, since a branch for each row's stragglers would be hard to predict.
 simd fn Batch.get_dirty(edit self, rows: RowCount, cells: Dots, crumbs: Odds, smudges: Odds) {
+  claim @faces == old @faces and @clean == old @clean
+  claim every row in 0..rows { are_within(@wrong[row], cells, @clean[row]) }
+
   simd512.enable()
   @stragglers = [0; batch_rows]
   for row in 0..rows {
+    invariant every done in 0..row { are_within(@wrong[done], cells, @clean[done]) }
+
     (wrong, unsettled) = pick_wrong_dots(@streams[row], @clean[row], cells, crumbs, smudges, :usual)
     @wrong[row] = wrong
     @stragglers[row] = unsettled
@@ -124,6 +179,13 @@ simd fn Batch.get_dirty(edit self, rows: RowCount, cells: Dots, crumbs: Odds, sm
 
 // Gathers the stragglers into rows of their own, and draws all the digits that those need.
 simd fn Batch.redo_stragglers(edit self, cells: Dots, crumbs: Odds, smudges: Odds) {
+  claim @faces == old @faces and @clean == old @clean
+  claim every row in 0..batch_rows {
+    if are_within((old @wrong)[row], cells, @clean[row]) {
+      are_within(@wrong[row], cells, @clean[row])
+    }
+  }
+
   simd512.enable()
   var throws = [u16(0); batch_size], count = 0
   for first in 0..batch_size by 64 {
@@ -138,6 +200,8 @@ simd fn Batch.redo_stragglers(edit self, cells: Dots, crumbs: Odds, smudges: Odd
   var streams = copy @streams[0], clean = copy @clean[0]
   for group in throws[..count].chunks(lanes) {
     for k, throw in group {
+      invariant every j in 0..k { clean[j] == @clean[group[j] / lanes][group[j] % lanes] }
+
       streams.copy_lane(k, @streams[throw / lanes], throw % lanes)
       clean[k] = @clean[throw / lanes][throw % lanes]
     }
@@ -161,6 +225,8 @@ inline fn pick_wrong_dots(
   smudges: Odds,
   digits: Digits,
 ) -> (Row, u8) {
+  claim are_within(result.0, cells, clean)
+
   var streams = copy start, empty: Row = [0; lanes], dots = copy clean, wrong: Row = [0; lanes]
   for k in 0..lanes { empty[k] = cells & ~clean[k] }
   scatter(edit streams, crumbs, digits, more_follow: true, edit empty, edit wrong)
@@ -179,6 +245,10 @@ inline fn scatter(
   edit unsettled: Row,
   edit picked: Row,
 ) {
+  claim every k in 0..lanes {
+    (picked[k] | unsettled[k]) & ~((old picked)[k] | (old unsettled)[k]) == 0
+  }
+
   for i in 0..usual_digits {
     settle(edit streams, odds.digits[i], more_follow, edit unsettled, edit picked)
   }
@@ -198,6 +268,10 @@ inline fn settle(
   edit unsettled: Row,
   edit picked: Row,
 ) {
+  claim every k in 0..lanes {
+    (picked[k] | unsettled[k]) & ~((old picked)[k] | (old unsettled)[k]) == 0
+  }
+
   drawn = if more_follow { streams.next_where(unsettled) } else { streams.next() }
   if digit {
     for k in 0..lanes {
@@ -216,4 +290,23 @@ inline fn nonzero_lanes(row: Row) -> u8 {
   }
 
   found
+}
+
+spec fn are_forms(forms: Row, faces: [Forms], places: Row) -> Bool {
+  every k in 0..lanes {
+    places[k] < faces.size and faces[Int(places[k])].has(forms[k])
+  }
+}
+
+spec fn are_within(wrong: Row, cells: Dots, clean: Row) -> Bool {
+  every k in 0..lanes { wrong[k] & ~(cells | clean[k]) == 0 }
+}
+
+proof fn dirty_form_fits(face: Forms, clean: Dots, wrong: Dots, width: Width) {
+  require grid.is_face(face, width), face.has(clean)
+  require wrong & ~(grid.all_cells(width) | clean) == 0
+  claim fits(clean ^ wrong, width)
+
+  prove every p in 0..8 { fits(face[p], width) } by { grid.forms_are_closed(face, p, 0, width) }
+  prove fits(clean, width)
 }

@@ -77,3 +77,8 @@ spec fn form(dots: Dots, width: Width, orientation: Orientation) -> Dots {
   opaque
   orient(dots, width, orientation)
 }
+
+pub proof fn distance_is_limited(a: Dots, b: Dots, width: Width) {
+  require fits(a, width), fits(b, width)
+  claim distance(a, b) <= max_cells by bits
+}

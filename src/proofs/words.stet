@@ -15,3 +15,31 @@ pub proof fn distance_splits(a: u64, b: u64, mask: u64) {
   claim (a ^ b).count_ones()
     == ((a & mask) ^ (b & mask)).count_ones() + ((a ^ b) & ~mask).count_ones()
 }
+
+pub proof fn low_bits(shift: Int) {
+  require 0 <= shift < 64
+  claim every k in 0..64 { has_bit(u64.max_value() >> shift, k) == (k < 64 - shift) } by bits
+}
+
+// A mask that has a bit for each item that passes a test has as many ones as there are such items.
+pub proof fn ones_count_items<T: Exact>(mask: u64, items: [T], test: fn(T) -> Bool) {
+  require items.size <= 64
+  require every k in 0..64 { has_bit(mask, k) == (k < items.size and test(items[k])) }
+  decreases items.size
+  claim mask.count_ones() == items.count(test)
+
+  if items.size == 0 {
+    same_bits_are_equal(mask, 0)
+  } else {
+    clearing_a_bit(mask, items.size - 1)
+    ones_count_items(mask & ~(u64(1) <<% (items.size - 1)), items[..items.size - 1], test)
+  }
+}
+
+proof fn clearing_a_bit(mask: u64, at: Int) {
+  require 0 <= at < 64
+
+  spec rest = mask & ~(u64(1) <<% at)
+  claim every k in 0..64 { has_bit(rest, k) == (k != at and has_bit(mask, k)) } by bits
+  claim mask.count_ones() == rest.count_ones() + Int(has_bit(mask, at)) by bits
+}
