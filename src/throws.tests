@@ -38,11 +38,12 @@ test "the tally matches a plain count of the same throws" {
   if count == 5000 { expect tally.totals().all(total => total > 0) }
 }
 
+type EasySpacing = Int where 1 <= it <= 8
 type Few = Int where 1 <= it <= 6
 type Thousandths = Int where 0 <= it <= 1000
 
 test "so does the tally for any dice, dirt and seed" (
-  spacing: Few,
+  spacing: EasySpacing,
   die_count: Few,
   faces_per_die: Few,
   is_wide: Bool,
@@ -60,6 +61,20 @@ test "so does the tally for enough dice to need the index" {
   dice = deal(search.find_faces(5, each(5, 6), 90), 15, 6)
   dirt = Dirt { crumbs: 15.0, smudges: 15.0 }
   expect simulate_throws(dice, dirt, 2000, 1) == plain_tally(dice, dirt, 2000, 1)
+}
+
+// From 100 faces on, distances of 9 and more use the index's second round of passes.
+test "so does the tally at the default distance and above" {
+  set_time_limit(120s)
+  (width, spacing, die_count) =
+    each((5, 7, 5), (5, 7, 15), (5, 8, 5), (6, 9, 17), (6, 10, 17), (6, 13, 1))
+  dice = deal(search.find_faces(width, spacing, die_count * 6), die_count, 6)
+  for percent in [4.0, 25.0] {
+    dirt = Dirt { crumbs: percent, smudges: percent }
+    tally = simulate_throws(dice, dirt, 3000, 1)
+    expect tally == plain_tally(dice, dirt, 3000, 1)
+    if percent > 4.0 { expect tally.totals()[Int(Outcome.wrong_face)] > 0 }
+  }
 }
 
 test "a draw that's rejected as biased is drawn again" {
