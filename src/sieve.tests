@@ -1,7 +1,5 @@
 const full_effort = Effort { min_reach: 0, steps: max_steps }
 
-type Place = Int where 0 <= it < block_size
-
 fn survivors(numbers: [u64], block: u16, radius: Radius, effort: Effort, start: Size) -> List<Int> {
   var centers = Centers.new(), sieve = Sieve.new(), found = List<Int>(), at = start
   for number in numbers { centers.add(number) }

@@ -43,3 +43,30 @@ proof fn clearing_a_bit(mask: u64, at: Int) {
   claim every k in 0..64 { has_bit(rest, k) == (k != at and has_bit(mask, k)) } by bits
   claim mask.count_ones() == rest.count_ones() + Int(has_bit(mask, at)) by bits
 }
+
+pub proof fn gap_is_open(word: u64, bit: Int) {
+  require 0 <= bit < 64
+  claim has_bit(word, bit) or word != u64.max_value() by bits
+}
+
+pub proof fn lowest_of_8(bits: u8) {
+  require bits != 0
+  claim bits.trailing_zeros() < 8 and has_bit(bits, bits.trailing_zeros()) by bits
+  claim every k in 0..8 {
+    if has_bit(bits, k) { k >= bits.trailing_zeros() }
+  } by bits
+
+  claim every k in 0..8 {
+    has_bit(bits & (bits - 1), k) == (has_bit(bits, k) and k != bits.trailing_zeros())
+  } by bits
+}
+
+pub proof fn next_bit(word: u64, from: Int) {
+  require 0 <= from < 64
+
+  spec next = from + (word >> from).trailing_zeros()
+  claim word >> from == 0 or (next < 64 and has_bit(word, next)) by bits
+  claim every k in 0..64 {
+    if from <= k < next { not has_bit(word, k) }
+  } by bits
+}
