@@ -11,10 +11,6 @@ import ./sieve { Centers, Effort, Radius, Sieve, block_size }
 const region_bits = 30
 pub const region_size = 1 << region_bits
 
-// The middle 4 by 4 cells, and two above them. A block that varies only these has nearly all of its
-// edges fixed, so it's more often plain that its grids have been seen in another orientation.
-const middle_cells: Dots = 0x1e_1e1e_1e0c
-
 const max_jobs = 32
 
 pub type Region {
@@ -43,7 +39,7 @@ pub spec fn Sifted.is_clear_of(self, set: FaceSet) -> Bool {
 // It has no forms until they're added.
 pub fn Region.new(set: FaceSet, bottom_row: Int) -> Region {
   is_interleaved = is_worth_interleaving(set, bottom_row)
-  layout = Layout.new(set.width, if is_interleaved { middle_cells } else { 0 })
+  layout = Layout { width: set.width, is_middle_first: is_interleaved }
   digit_forms = List.filled_by(5 * 64, i => {
     above = if i / 64 == 4 { bottom_row * region_size } else { 0 }
     grid.all_forms(layout.dots(u64(above + ((i % 64) << (6 * (i / 64))))), set.width)
@@ -60,7 +56,9 @@ pub fn Region.new(set: FaceSet, bottom_row: Int) -> Region {
   }
 }
 
-// It pays late in the walk, when most grids have been seen before and new faces are rare.
+// A block that varies only the middle cells has nearly all of its edges fixed, so it's more often
+// plain that its grids have been seen in another orientation. That pays late in the walk, when most
+// grids have been seen before and new faces are rare.
 fn is_worth_interleaving(set: FaceSet, bottom_row: Int) -> Bool {
   bottom_row >= 4
     and set.faces.count(face => Int(face[0] >> (5 * row_stride)) >= bottom_row - 4) <= 64

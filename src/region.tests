@@ -1,3 +1,4 @@
+import ./layout { middle_cells }
 import ./plain
 
 test "the first of a grid's forms is never in a block that's skipped" (number: u64, is_late: Bool) {
