@@ -43,13 +43,8 @@ pub fn FaceSet.new(width: Width, spacing: Spacing, expected: u16 = 0) -> FaceSet
 // It isn't compared with the first `cleared` faces, so the caller has to prove it clear of those.
 pub fn FaceSet.offer(edit self, candidate: Dots, cleared: Size = 0) -> Bool {
   require fits(candidate, @width), cleared <= @faces.size
-  proved require if fits(candidate, @width) {
-    not is_near(candidate, @faces[..cleared], @spacing - 1)
-  }
-
-  claim result
-    == (is_lopsided(candidate, @width, @spacing)
-      and not is_near(candidate, old @faces, @spacing - 1))
+  proved require not is_near(candidate, @faces[..cleared], @spacing - 1)
+  claim result == is_keepable(candidate, old @faces, @width, @spacing)
   claim @faces == if result { old @faces + [grid.all_forms(candidate, @width)] } else { old @faces }
 
   if not is_clear_of(candidate, @faces[cleared..], @spacing) { return false }
@@ -68,8 +63,19 @@ pub fn FaceSet.offer(edit self, candidate: Dots, cleared: Size = 0) -> Bool {
 }
 
 // Whether a grid is far enough from every form in the set.
-pub spec fn FaceSet.is_clear(self, dots: Dots) -> Bool {
-  not fits(dots, @width) or not is_near(dots, @faces, @spacing - 1)
+pub spec fn FaceSet.is_clear(self, dots: Dots) -> Bool { not is_near(dots, @faces, @spacing - 1) }
+
+// The spec's test for keeping a grid, when these faces have been kept so far.
+pub spec fn is_keepable(dots: Dots, faces: [Forms], width: Width, spacing: Int) -> Bool {
+  fits(dots, width)
+    and (every p in 1..8 { distance(dots, orient(dots, width, p)) >= spacing })
+    and not is_near(dots, faces, spacing - 1)
+}
+
+// Whether a grid could be kept, and is the first of its forms. The search only looks for those.
+pub spec fn FaceSet.wants(self, dots: Dots) -> Bool {
+  opaque
+  is_keepable(dots, @faces, @width, @spacing) and grid.is_first_form(dots, @width)
 }
 
 // Whether any form of any face is at most `radius` from a grid.

@@ -77,6 +77,11 @@ pub spec fn is_face(face: Forms, width: Width) -> Bool {
   fits(face[0], width) and every p in 0..8 { face[p] == orient(face[0], width, p) }
 }
 
+// Whether none of a grid's forms comes before it in the walk.
+pub spec fn is_first_form(dots: Dots, width: Width) -> Bool {
+  every p in 0..8 { orient(dots, width, p) >= dots }
+}
+
 // Whether some form of one of these faces is at most `radius` from a grid.
 pub spec fn is_near(dots: Dots, faces: [Forms], radius: Int) -> Bool {
   any face in faces {

@@ -5,7 +5,7 @@
 // are then offered to the set in order, and the answer is the same as on one core.
 import ./faces { FaceSet, Spacing }
 import ./grid { Dots, Width, row_stride }
-import ./region { Region, region_size }
+import ./region { Region, Sifted, region_count }
 
 // Sifting further ahead keeps the cores busier, but lets through more grids that newer faces would
 // have ruled out. The number of blocks is adjusted to get about this many.
@@ -22,11 +22,18 @@ pub fn find_faces(width: Width, spacing: Spacing, wanted: Int) -> FaceSet {
   var set = FaceSet.new(width, spacing, u16.of(wanted) else u16.max_value()), ahead = 1
   if spacing > widest_spacing(width) { return set }
 
-  for bottom_row in 0..grid_count(width).ceil_div(region_size) {
+  for bottom_row in 0..region_count(width) {
+    invariant set.width == width, set.spacing == spacing, set.faces.size < wanted
+
     var region = Region.new(set, bottom_row), done = 0
     blocks = region.blocks()
     if not blocks.is_empty() { region.add(set.faces) }
+    spec first = region
     while done < blocks.size {
+      invariant set.width == width, set.spacing == spacing, set.faces.size < wanted
+      invariant blocks.is_empty() or region.is_for(set)
+      invariant region.is_like(first)
+
       starts = blocks[done..].first_items(if region.is_interleaved { blocks.size } else { ahead })
       offered = keep_from_blocks(edit set, edit region, copy starts, wanted)
       if set.faces.size == wanted { return set }
@@ -48,44 +55,70 @@ fn keep_from_blocks(
   take starts: List<Dots>,
   wanted: Int,
 ) -> Int {
-  proved require set.faces.size < wanted
+  proved require set.faces.size < wanted,
+    region.is_for(set),
+    every start in starts { region.has(start) }
   claim set.width == old set.width, set.spacing == old set.spacing, set.faces.size <= wanted
+  claim set.faces.size == wanted or region.is_for(set)
+  claim region.is_like(old region)
 
   var unfinished = starts, offered = 0
   while not unfinished.is_empty() {
+    invariant set.width == old set.width, set.spacing == old set.spacing, set.faces.size < wanted
+    invariant region.is_for(set) and region.is_like(old region)
+    invariant every start in unfinished { region.has(start) }
+
     cleared = set.faces.size
     found = region.sift(set, unfinished)
-
-    // A block with too many candidates stops early, and nothing after that point can be kept yet.
-    horizon = found.filter_map(block => block.stopped_at).min() else u64.max_value()
-    var ready = List<Dots>()
-    unfinished.clear()
-    for block in found {
-      invariant every dots in ready { set.is_clear(dots) }
-
-      count = block.candidates.partition_point(dots => dots < horizon)
-      ready.extend(block.candidates[..count])
-      if (block.candidates.get(count) else block.stopped_at) is some(next) { unfinished.push(next) }
-    }
-
+    var ready = split(found, edit unfinished)
+    ready.sort()
     offered += ready.size
-    if region.is_interleaved { ready.sort() }
-    prove every dots in ready { set.is_clear(dots) }
-    spec sifted = set
-    for dots in ready {
-      invariant sifted.faces.is_prefix_of(set.faces) and set.faces.size < wanted
-      invariant set.width == sifted.width and set.spacing == sifted.spacing
-
-      prove set.faces[..cleared] == sifted.faces
-      prove sifted.is_clear(dots)
-      if not set.offer(dots, cleared) { continue }
-      if set.faces.size == wanted { return offered }
-    }
+    offer_in_turn(edit set, ready, wanted)
+    if set.faces.size == wanted { return offered }
 
     region.add(set.faces[cleared..])
   }
 
   offered
+}
+
+// A block with too many candidates stops early, and nothing after that point can be kept yet. This
+// returns the candidates before it, and says where each block has to be taken up again.
+fn split(found: [Sifted], edit unfinished: List<Dots>) -> List<Dots> {
+  claim every dots in result {
+    any block in found { block.candidates.has(dots) }
+  }
+
+  claim every dots in unfinished {
+    any block in found { block.candidates.has(dots) or block.stopped_at == dots }
+  }
+
+  horizon = found.filter_map(block => block.stopped_at).min() else u64.max_value()
+  var ready = List<Dots>()
+  unfinished.clear()
+  for block in found {
+    count = block.candidates.partition_point(dots => dots < horizon)
+    ready.extend(block.candidates[..count])
+    if (block.candidates.get(count) else block.stopped_at) is some(next) { unfinished.push(next) }
+  }
+
+  ready
+}
+
+// Offers grids that are clear of the set as it is now, until it has enough faces.
+fn offer_in_turn(edit set: FaceSet, ready: [Dots], wanted: Int) {
+  proved require set.faces.size < wanted, every dots in ready { set.is_clear(dots) }
+  claim set.width == old set.width, set.spacing == old set.spacing, set.faces.size <= wanted
+  claim (old set.faces).is_prefix_of(set.faces)
+
+  cleared = set.faces.size
+  for dots in ready {
+    invariant set.width == old set.width, set.spacing == old set.spacing, set.faces.size < wanted
+    invariant (old set.faces).is_prefix_of(set.faces)
+
+    prove set.faces[..cleared] == old set.faces
+    if set.offer(dots, cleared) and set.faces.size == wanted { return }
+  }
 }
 
 pub fn grid_count(width: Width) -> Int { 1 << (width * width) }

@@ -82,3 +82,42 @@ pub proof fn distance_is_limited(a: Dots, b: Dots, width: Width) {
   require fits(a, width), fits(b, width)
   claim distance(a, b) <= max_cells by bits
 }
+
+pub proof fn orient_keeps_joins(a: Dots, b: Dots, width: Width, orientation: Orientation) {
+  claim orient(a | b, width, orientation)
+    == orient(a, width, orientation) | orient(b, width, orientation)
+
+  prove every k in 0..64 {
+    has_bit(form(a | b, width, orientation), k)
+      == has_bit(form(a, width, orientation) | form(b, width, orientation), k)
+  } by bits
+
+  words.same_bits_are_equal(
+    form(a | b, width, orientation),
+    form(a, width, orientation) | form(b, width, orientation),
+  )
+  prove form(a | b, width, orientation) == orient(a | b, width, orientation)
+  prove form(a, width, orientation) == orient(a, width, orientation)
+  prove form(b, width, orientation) == orient(b, width, orientation)
+}
+
+pub proof fn more_dots_make_later_forms(
+  dots: Dots,
+  more: Dots,
+  both: Dots,
+  forms: Forms,
+  width: Width,
+) {
+  require both == dots | more, every p in 0..8 { forms[p] == orient(both, width, p) }
+  claim every p in 0..8 { orient(dots, width, p) <= forms[p] } by {
+    orient_keeps_joins(dots, more, width, p)
+    words.joining_never_lowers(orient(dots, width, p), orient(more, width, p), forms[p])
+  }
+}
+
+pub proof fn forms_make_a_face(forms: Forms, dots: Dots, width: Width) {
+  require fits(dots, width), every p in 0..8 { forms[p] == orient(dots, width, p) }
+  claim forms[0] == dots and is_face(forms, width)
+
+  prove forms[0] == dots
+}

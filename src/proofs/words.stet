@@ -70,3 +70,8 @@ pub proof fn next_bit(word: u64, from: Int) {
     if from <= k < next { not has_bit(word, k) }
   } by bits
 }
+
+pub proof fn joining_never_lowers(a: u64, b: u64, both: u64) {
+  require both == a | b
+  claim a <= both
+}
