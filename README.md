@@ -77,6 +77,8 @@ At a distance of 6 or less, faces come so close together that the search mostly 
 - The bit tricks really do turn and mirror a grid.
 - Any two faces are at least the chosen distance apart, however they're turned or mirrored, and so is
   each face from its own turned and mirrored forms. So no face is dealt twice.
+- Each face is the first grid that could be kept beside the faces before it. If the search yields
+  too few, no grid at all could join them.
 - A reading with fewer wrong dots than half the distance gives the right die, face and orientation.
   A reading is only ever mistaken if it has more than half.
 - The reader only answers with a face that's less than half the distance from what it saw.
@@ -86,8 +88,6 @@ At a distance of 6 or less, faces come so close together that the search mostly 
   exactly when the reader has no answer. The counts add up to `--throws`.
 
 ## What's only tested
-- That the search passes over no grid that could be kept. It's compared with a plain walk, and with
-  known results for 5 by 5 and 6 by 6.
 - That the batches roll the same throws as making each singly does.
 - The odds of crumbs and smudges, and the report's text.
 - Reading the options, and both drawings. test/full_size.py reads the faces back from the drawings,

@@ -68,8 +68,13 @@ pub spec fn FaceSet.is_clear(self, dots: Dots) -> Bool { not is_near(dots, @face
 // The spec's test for keeping a grid, when these faces have been kept so far.
 pub spec fn is_keepable(dots: Dots, faces: [Forms], width: Width, spacing: Int) -> Bool {
   fits(dots, width)
-    and (every p in 1..8 { distance(dots, orient(dots, width, p)) >= spacing })
+    and is_unlike_own_forms(dots, width, spacing)
     and not is_near(dots, faces, spacing - 1)
+}
+
+pub spec fn is_unlike_own_forms(dots: Dots, width: Width, spacing: Int) -> Bool {
+  opaque
+  every p in 1..8 { distance(dots, orient(dots, width, p)) >= spacing }
 }
 
 // Whether a grid could be kept, and is the first of its forms. The search only looks for those.
@@ -107,7 +112,7 @@ pub simd fn FaceSet.has_form_near(self, dots: Dots, radius: Size) -> Bool {
 
 // Whether a grid is far enough from its own turned and mirrored forms.
 pub inline fn is_lopsided(dots: Dots, width: Width, spacing: Spacing) -> Bool {
-  claim result == every p in 1..8 { distance(dots, orient(dots, width, p)) >= spacing }
+  claim result == is_unlike_own_forms(dots, width, spacing)
 
   for orientation in 1..orientation_count {
     if distance(dots, orient(dots, width, orientation)) < spacing { return false }
@@ -166,4 +171,28 @@ proof fn forms_turn_together(
   claim distance(a[p], b[q]) == distance(a[0], b[grid.relative(p, q)])
 
   grid.turned_together(a[0], p, b[0], q, width)
+}
+
+// A grid's forms stand or fall together.
+pub proof fn forms_are_alike(set: FaceSet, dots: Dots, p: grid.Orientation) {
+  require is_keepable(dots, set.faces, set.width, set.spacing)
+  claim is_keepable(orient(dots, set.width, p), set.faces, set.width, set.spacing)
+
+  spec face = grid.all_forms(dots, set.width)
+  grid.forms_make_a_face(face, dots, set.width)
+  grid.forms_are_closed(face, p, 0, set.width)
+  upright_decides_own(face, set.width, set.spacing)
+  prove every kept in set.faces { are_apart(face, kept, set.spacing) } by {
+    upright_decides(face, kept, set.width, set.spacing)
+  }
+
+  prove every q in 1..8 {
+    distance(face[p], orient(face[p], set.width, q)) >= set.spacing
+  } by {
+    grid.forms_are_closed(face, p, q, set.width)
+    prove grid.combined(p, q) != p by { cases p, q }
+  }
+
+  unfold is_unlike_own_forms(face[p], set.width, set.spacing)
+  prove is_keepable(face[p], set.faces, set.width, set.spacing)
 }

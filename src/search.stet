@@ -3,79 +3,122 @@
 // The walk counts in binary, with the top left cell as the lowest bit. New faces can only rule more
 // grids out, so all cores sift the blocks ahead against the faces so far. The few grids that pass
 // are then offered to the set in order, and the answer is the same as on one core.
-import ./faces { FaceSet, Spacing }
-import ./grid { Dots, Width, row_stride }
-import ./region { Region, Sifted, region_count }
+part proofs/search, proofs/plotkin
+
+import ./faces { FaceSet, Spacing, is_keepable }
+import ./grid { Dots, Width, distance, fits, is_near, orient, row_stride }
+import ./proofs/words
+import ./region {
+  Region, Sifted, block_ends_in_region, block_of, is_pending, leads_to, region_count,
+}
 
 // Sifting further ahead keeps the cores busier, but lets through more grids that newer faces would
 // have ruled out. The number of blocks is adjusted to get about this many.
 const usual_candidates = 80
 const max_blocks_ahead = 512
+type BlockCount = Int where 1 <= it <= max_blocks_ahead
+
+// Whether each face is the first grid that could be kept beside the faces before it. A grid that's
+// been turned away can never be kept later, so these are the faces that a walk in order keeps.
+pub spec fn is_greedy(set: FaceSet) -> Bool {
+  every i in 0..set.faces.size {
+    every dots: Dots {
+      if is_keepable(dots, set.faces[..i], set.width, set.spacing) { dots >= set.faces[i][0] }
+    }
+  }
+}
 
 // Returns the first `wanted` faces, or all that the walk yields if that's fewer.
 pub fn find_faces(width: Width, spacing: Spacing, wanted: Int) -> FaceSet {
   require wanted >= 1
   claim result.width == width, result.spacing == spacing
-  claim result.faces.size <= wanted
+  claim result.faces.size <= wanted and is_greedy(result)
 
-  // A list that grows leaves its old copies behind, while room that's never used takes no memory.
-  var set = FaceSet.new(width, spacing, u16.of(wanted) else u16.max_value()), ahead = 1
-  if spacing > widest_spacing(width) { return set }
-
-  for bottom_row in 0..region_count(width) {
-    invariant set.width == width, set.spacing == spacing, set.faces.size < wanted
-
-    var region = Region.new(set, bottom_row), done = 0
-    blocks = region.blocks()
-    if not blocks.is_empty() { region.add(set.faces) }
-    spec first = region
-    while done < blocks.size {
-      invariant set.width == width, set.spacing == spacing, set.faces.size < wanted
-      invariant blocks.is_empty() or region.is_for(set)
-      invariant region.is_like(first)
-
-      starts = blocks[done..].first_items(if region.is_interleaved { blocks.size } else { ahead })
-      offered = keep_from_blocks(edit set, edit region, copy starts, wanted)
-      if set.faces.size == wanted { return set }
-
-      done += starts.size
-      if offered > 2 * usual_candidates { ahead = ahead.ceil_div(2) }
-      if offered < usual_candidates / 2 { ahead = min(2 * ahead, max_blocks_ahead) }
-    }
+  // It only comes back with too few faces if there's no grid at all that could join them.
+  claim if result.faces.size < wanted {
+    every dots: Dots { not is_keepable(dots, result.faces, width, spacing) }
   }
 
+  // A list that grows leaves its old copies behind, while room that's never used takes no memory.
+  var set = FaceSet.new(width, spacing, u16.of(wanted) else u16.max_value())
+  var ahead: BlockCount = 1
+  if spacing > widest_spacing(width) {
+    prove every dots: Dots { not is_keepable(dots, set.faces, width, spacing) } by {
+      some_form_is_close(dots, width, spacing)
+    }
+
+    return set
+  }
+
+  for bottom_row in 0..region_count(width) {
+    invariant set.width == width, set.spacing == spacing, set.faces.size < wanted, is_greedy(set)
+    invariant wants_none_before(set, bottom_row << 40)
+
+    keep_from_region(edit set, bottom_row, wanted, edit ahead)
+    if set.faces.size == wanted { return set }
+  }
+
+  proof walk_is_over(set)
   set
+}
+
+// Walks through one region, `ahead` blocks at a time, or until the set has enough faces.
+fn keep_from_region(edit set: FaceSet, bottom_row: Int, wanted: Int, edit ahead: BlockCount) {
+  proved require set.faces.size < wanted, is_greedy(set), wants_none_before(set, bottom_row << 40)
+  claim grew_from(set, old set, wanted)
+  claim set.faces.size == wanted or wants_none_before(set, (bottom_row + 1) << 40)
+
+  var region = Region.new(set, bottom_row), done = 0
+  blocks = region.blocks()
+  proof wanted_grids_are_in_blocks(set, region, blocks)
+  if blocks.is_empty() { return }
+
+  region.add(set.faces)
+  spec first = region
+  while done < blocks.size {
+    invariant grew_from(set, old set, wanted) and set.faces.size < wanted
+    invariant region.is_for(set) and region.is_like(first)
+    invariant 0 <= done <= blocks.size and wants_only(set, first, blocks[done..])
+
+    starts = blocks[done..].first_items(if region.is_interleaved { blocks.size } else { ahead })
+    spec before = set
+    proof next_blocks_come_first(set, region, blocks[done..], starts.size)
+    offered = keep_from_blocks(edit set, edit region, starts, wanted)
+    if set.faces.size == wanted { return }
+
+    proof blocks_are_done(set, before, first, blocks[done..], starts.size)
+    done += starts.size
+    if offered > 2 * usual_candidates { ahead = ahead.ceil_div(2) }
+    if offered < usual_candidates / 2 { ahead = min(2 * ahead, max_blocks_ahead) }
+  }
 }
 
 // Walks from each of these grids to the end of its block, or until the set has enough faces.
 // Returns how many grids it offered.
-fn keep_from_blocks(
-  edit set: FaceSet,
-  edit region: Region,
-  take starts: List<Dots>,
-  wanted: Int,
-) -> Int {
-  proved require set.faces.size < wanted,
-    region.is_for(set),
-    every start in starts { region.has(start) }
-  claim set.width == old set.width, set.spacing == old set.spacing, set.faces.size <= wanted
-  claim set.faces.size == wanted or region.is_for(set)
-  claim region.is_like(old region)
+fn keep_from_blocks(edit set: FaceSet, edit region: Region, starts: [Dots], wanted: Int) -> Int {
+  proved require set.faces.size < wanted, is_greedy(set), region.is_for(set), starts.size > 0
+  spec end = starts[starts.size - 1] + (old region).free + 1
+  proved require are_next(set, region, starts, end)
+  claim grew_from(set, old set, wanted) and region.is_like(old region)
+  claim set.faces.size == wanted or (region.is_for(set) and wants_none_before(set, end))
 
-  var unfinished = starts, offered = 0
+  var unfinished = copy starts, offered = 0
   while not unfinished.is_empty() {
-    invariant set.width == old set.width, set.spacing == old set.spacing, set.faces.size < wanted
+    invariant grew_from(set, old set, wanted) and set.faces.size < wanted
     invariant region.is_for(set) and region.is_like(old region)
-    invariant every start in unfinished { region.has(start) }
+    invariant are_next(set, region, unfinished, end)
 
     cleared = set.faces.size
     found = region.sift(set, unfinished)
-    var ready = split(found, edit unfinished)
+    spec (before, sifted) = (set, unfinished)
+    var ready = split(found, proof_only(region.free), edit unfinished)
     ready.sort()
+    proof ready_grids_come_first(set, region, sifted, found, ready, unfinished, end)
     offered += ready.size
     offer_in_turn(edit set, ready, wanted)
     if set.faces.size == wanted { return offered }
 
+    proof growing_wants_less(set, before)
     region.add(set.faces[cleared..])
   }
 
@@ -84,22 +127,45 @@ fn keep_from_blocks(
 
 // A block with too many candidates stops early, and nothing after that point can be kept yet. This
 // returns the candidates before it, and says where each block has to be taken up again.
-fn split(found: [Sifted], edit unfinished: List<Dots>) -> List<Dots> {
-  claim every dots in result {
-    any block in found { block.candidates.has(dots) }
-  }
-
-  claim every dots in unfinished {
-    any block in found { block.candidates.has(dots) or block.stopped_at == dots }
-  }
+fn split(found: [Sifted], free: ProofOnly<Dots>, edit unfinished: List<Dots>) -> List<Dots> {
+  proved require every block in found { block.is_in_order(free) }
+  claim is_split(found, result, unfinished, free)
 
   horizon = found.filter_map(block => block.stopped_at).min() else u64.max_value()
+  prove every block in found {
+    if block.stopped_at is some(stop) { stop >= horizon }
+  }
+
   var ready = List<Dots>()
   unfinished.clear()
-  for block in found {
+  for done, block in found {
+    invariant is_split_at(found[..done], ready, unfinished, free, horizon)
+
     count = block.candidates.partition_point(dots => dots < horizon)
+    spec (ready_before, unfinished_before) = (ready, unfinished)
     ready.extend(block.candidates[..count])
     if (block.candidates.get(count) else block.stopped_at) is some(next) { unfinished.push(next) }
+    proof block_is_split(
+      block,
+      count,
+      ready[ready_before.size..],
+      unfinished[unfinished_before.size..],
+      free,
+      horizon,
+    )
+    proof splits_join(
+      found[..done],
+      ready_before,
+      unfinished_before,
+      [block],
+      ready[ready_before.size..],
+      unfinished[unfinished_before.size..],
+      free,
+      horizon,
+    )
+    prove found[..done + 1] == found[..done] + [block]
+    prove ready == ready_before + ready[ready_before.size..]
+      and unfinished == unfinished_before + unfinished[unfinished_before.size..]
   }
 
   ready
@@ -107,17 +173,23 @@ fn split(found: [Sifted], edit unfinished: List<Dots>) -> List<Dots> {
 
 // Offers grids that are clear of the set as it is now, until it has enough faces.
 fn offer_in_turn(edit set: FaceSet, ready: [Dots], wanted: Int) {
-  proved require set.faces.size < wanted, every dots in ready { set.is_clear(dots) }
-  claim set.width == old set.width, set.spacing == old set.spacing, set.faces.size <= wanted
-  claim (old set.faces).is_prefix_of(set.faces)
+  proved require set.faces.size < wanted, is_greedy(set), every dots in ready { set.is_clear(dots) }
+  proved require ready.is_sorted(), come_first(set, ready)
+  claim grew_from(set, old set, wanted)
+  claim set.faces.size == wanted or every dots in ready { not set.wants(dots) }
 
   cleared = set.faces.size
-  for dots in ready {
-    invariant set.width == old set.width, set.spacing == old set.spacing, set.faces.size < wanted
-    invariant (old set.faces).is_prefix_of(set.faces)
+  for done, dots in ready {
+    invariant grew_from(set, old set, wanted) and set.faces.size < wanted
+    invariant every i in 0..done { not set.wants(ready[i]) }
 
     prove set.faces[..cleared] == old set.faces
-    if set.offer(dots, cleared) and set.faces.size == wanted { return }
+    proof growing_wants_less(set, old set)
+    prove wants_none_before(set, dots)
+    spec before = set
+    is_kept = set.offer(dots, cleared)
+    proof offering_keeps_order(set, before, dots, is_kept)
+    if set.faces.size == wanted { return }
   }
 }
 

@@ -487,3 +487,19 @@ proof fn checking_ends(region: Region, set: FaceSet, candidates: List<Dots>, sta
     numbers_keep_order(region, start, number)
   }
 }
+
+pub proof fn block_ends_in_region(region: Region, dots: Dots) {
+  require region.has(dots)
+  claim (block_of(dots, region.free) + region.free) >> 40 == region.bottom_row
+
+  numbers_give_grids(region.layout, block_size - 1)
+  prove region.layout.dots(block_size - 1) >> 40 == 0 by { free_cells_are_above(region.layout) }
+  unfold block_of(dots, region.free)
+  prove if region.free >> 40 == 0 {
+    ((dots & ~region.free) + region.free) >> 40 == dots >> 40
+  } by bits
+}
+
+proof fn free_cells_are_above(layout: Layout) {
+  claim layout.dots(block_size - 1) >> 40 == 0 by bits
+}

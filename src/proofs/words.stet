@@ -75,3 +75,14 @@ pub proof fn joining_never_lowers(a: u64, b: u64, both: u64) {
   require both == a | b
   claim a <= both
 }
+
+pub proof fn count_splits(word: u64, mask: u64, part: u64) {
+  require part & ~mask == 0
+  claim (word & mask).count_ones()
+    == (word & part).count_ones() + (word & (mask & ~part)).count_ones() by bits
+}
+
+pub proof fn masking_keeps_differences(a: u64, b: u64, mask: u64) {
+  require a & ~mask == 0, b & ~mask == 0
+  claim (a ^ b) & mask == a ^ b by bits
+}
