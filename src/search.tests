@@ -24,6 +24,12 @@ test "a walk with far more faces than fit in one round matches the plain one" {
   expect_plain_walk(6, each(1, 2), 400)
 }
 
+test "the start of the walk of 6 by 6 matches the plain one, up to and past the default distance" {
+  set_time_limit(120s)
+  (spacing, wanted) = each((5, 30), (6, 30), (7, 30), (8, 12))
+  expect_plain_walk(6, spacing, wanted)
+}
+
 // The counts and checksums come from a separate program, which tried every one of the grids.
 test "the whole walk of 5 by 5 finds the known faces" {
   (spacing, count, checksum) = each(
