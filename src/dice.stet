@@ -77,6 +77,8 @@ pub fn Dice.read(self, seen: Dots) -> Landing? {
     if @has(other) and other != found { 2 * distance(seen, @dots(other)) > @set.spacing }
   } by {
     landings_are_apart(self, found, other)
+
+    // The reading is close to `found`, so it has to be far from the other.
     no_shortcut(@dots(found), seen, @dots(other))
   }
 

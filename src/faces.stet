@@ -52,7 +52,8 @@ pub fn FaceSet.offer(edit self, candidate: Dots, cleared: Size = 0) -> Bool {
 
   face = grid.all_forms(candidate, @width)
   proof upright_decides_own(face, @width, @spacing)
-  prove not is_near(candidate, @faces, @spacing - 1)
+
+  // Only the upright form was compared, and that decides for the other seven.
   prove every kept in @faces { are_apart(face, kept, @spacing) } by {
     upright_decides(face, kept, @width, @spacing)
   }
@@ -96,14 +97,7 @@ pub simd fn FaceSet.has_form_near(self, dots: Dots, radius: Size) -> Bool {
       (nearest[p] <= radius) == any i in 0..done { distance(dots, @faces[i][p]) <= radius }
     }
 
-    spec before = nearest
-    for p in 0..orientation_count {
-      invariant every q in 0..8 {
-        nearest[q] == if q < p { min(before[q], u64(distance(dots, face[q]))) } else { before[q] }
-      }
-
-      nearest[p] = min(nearest[p], u64(distance(dots, face[p])))
-    }
+    for p in 0..orientation_count { nearest[p] = min(nearest[p], u64(distance(dots, face[p]))) }
   }
 
   limit = u64(radius)
@@ -141,6 +135,7 @@ proof fn upright_decides(face: Forms, kept: Forms, width: Width, spacing: Int) {
   require every q in 0..8 { distance(face[0], kept[q]) >= spacing }
   claim are_apart(face, kept, spacing)
 
+  // This is the turn that makes `face[p]` upright.
   prove every p in 0..8 {
     every q in 0..8 { distance(face[p], kept[q]) >= spacing }
   } by {
@@ -182,9 +177,7 @@ pub proof fn forms_are_alike(set: FaceSet, dots: Dots, p: grid.Orientation) {
   grid.forms_make_a_face(face, dots, set.width)
   grid.forms_are_closed(face, p, 0, set.width)
   upright_decides_own(face, set.width, set.spacing)
-  prove every kept in set.faces { are_apart(face, kept, set.spacing) } by {
-    upright_decides(face, kept, set.width, set.spacing)
-  }
+  prove every kept in set.faces { are_apart(face, kept, set.spacing) }
 
   prove every q in 1..8 {
     distance(face[p], orient(face[p], set.width, q)) >= set.spacing

@@ -82,7 +82,6 @@ pub fn Index.add(edit self, face: Forms) {
   claim @width == old @width and @faces == old @faces + [face]
 
   for p, form in face {
-    invariant @buckets.size == bucket_count
     invariant every at in 0..bucket_count {
       every rest: u32 {
         @buckets[at].has(rest)
@@ -166,18 +165,8 @@ inline fn note_nearest(rows: [[u32; lanes]], rest: u32, edit nearest: [u32; lane
       == (has_lane_within(old nearest, limit) or has_row_within(rows, rest, limit))
   }
 
-  for done, row in rows {
-    invariant every limit: u32 {
-      has_lane_within(nearest, limit)
-        == (has_lane_within(old nearest, limit) or has_row_within(rows[..done], rest, limit))
-    }
-
-    spec before = nearest
+  for row in rows {
     for k in 0..lanes {
-      invariant every j in 0..lanes {
-        nearest[j] == if j < k { min(before[j], (row[j] ^ rest).count_ones()) } else { before[j] }
-      }
-
       nearest[k] = min(nearest[k], u32((row[k] ^ rest).count_ones()))
     }
   }

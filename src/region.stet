@@ -153,7 +153,7 @@ inline fn digit_value(bottom_row: Int, i: Int) -> u64 {
 }
 
 fn grid_for(layout: Layout, number: u64) -> Dots {
-  claim result == layout.grid(number) by { numbers_give_grids(layout, number) }
+  claim result == layout.grid(number)
 
   layout.dots(number)
 }
@@ -194,15 +194,12 @@ pub simd fn Region.add(edit self, faces: [Forms]) {
   simd512.enable()
   (bottom_row, limit) = (u64(@bottom_row), @plan.bottom_distance)
   spec all = @faces + faces
-  proof more_faces_are_fair(@centers, @layout, @bottom_row, @faces, faces, @spacing)
   for face in faces {
     invariant centers_are_fair(@centers, @layout, @bottom_row, all, @spacing)
 
     numbers = @layout.numbers(face)
     var near = which_forms(p => u64(distance(numbers[p] >> region_bits, bottom_row)) <= limit)
     while near != 0 {
-      invariant centers_are_fair(@centers, @layout, @bottom_row, all, @spacing)
-
       p = near.trailing_zeros()
       near &= near - 1
       spec before = @centers
@@ -295,8 +292,6 @@ inline fn Region.forms(self, number: Int) -> Forms {
   var forms: Forms = [0; orientation_count]
   proof no_dots_have_no_forms(@layout)
   for place in 0..5 {
-    invariant are_forms_of(forms, @layout, low_digits(@bottom_row, number, place))
-
     digit = 64 * place + (number >> (6 * place)) % 64
     spec before = forms
     forms = joined(forms, @digit_forms[digit])
@@ -425,7 +420,6 @@ simd fn Region.check_survivors(self, set: FaceSet, sieve: Sieve, start: Size) ->
   proof checking_starts(self, set, start)
   while sieve.next_survivors(at) is some((first, survivors)) and base + first < @size {
     invariant start <= base + at <= @end_of_block(start) and (base + at == start or at % 64 == 0)
-    invariant @has_checked(set, candidates, start, base + at)
 
     spec var done = max(base + at, base + first)
     proof checking_skips(self, set, candidates, start, base + at, done)
@@ -448,12 +442,8 @@ simd fn Region.check_survivors(self, set: FaceSet, sieve: Sieve, start: Size) ->
         prove skipped % block_size == first + (skipped - base - first)
       }
 
-      proof checking_skips(self, set, candidates, start, done, number)
       spec done = number + 1
-      if not is_candidate(set, forms) {
-        proof checking_skips(self, set, candidates, start, number, done)
-        continue
-      }
+      if not is_candidate(set, forms) { continue }
 
       proof checking_finds(self, set, candidates, start, number)
       if candidates.size == max_candidates {
@@ -471,7 +461,6 @@ simd fn Region.check_survivors(self, set: FaceSet, sieve: Sieve, start: Size) ->
     proof checking_skips(self, set, candidates, start, done, base + at)
   }
 
-  proof checking_skips(self, set, candidates, start, base + at, @end_of_block(start))
   proof checking_ends(self, set, candidates, start)
   Sifted { candidates }
 }

@@ -103,7 +103,6 @@ pub fn Batch.roll(
   @redo_stragglers(grid.all_cells(dice.set.width), crumbs, smudges)
   prove every throw in 0..count { @is_throw_of(dice, throw) } by {
     (row, k) = (throw / lanes, throw % lanes)
-    prove row < rows
     dirty_form_fits(
       dice.set.faces[Int(@face(throw))],
       @clean[row][k],
@@ -168,8 +167,6 @@ simd fn Batch.get_dirty(edit self, rows: RowCount, cells: Dots, crumbs: Odds, sm
   simd512.enable()
   @stragglers = [0; batch_rows]
   for row in 0..rows {
-    invariant every done in 0..row { are_within(@wrong[done], cells, @clean[done]) }
-
     (wrong, unsettled) = pick_wrong_dots(@streams[row], @clean[row], cells, crumbs, smudges, :usual)
     @wrong[row] = wrong
     @stragglers[row] = unsettled
@@ -200,8 +197,6 @@ simd fn Batch.redo_stragglers(edit self, cells: Dots, crumbs: Odds, smudges: Odd
   var streams = copy @streams[0], clean = copy @clean[0]
   for group in throws[..count].chunks(lanes) {
     for k, throw in group {
-      invariant every j in 0..k { clean[j] == @clean[group[j] / lanes][group[j] % lanes] }
-
       streams.copy_lane(k, @streams[throw / lanes], throw % lanes)
       clean[k] = @clean[throw / lanes][throw % lanes]
     }
@@ -308,5 +303,4 @@ proof fn dirty_form_fits(face: Forms, clean: Dots, wrong: Dots, width: Width) {
   claim fits(clean ^ wrong, width)
 
   prove every p in 0..8 { fits(face[p], width) } by { grid.forms_are_closed(face, p, 0, width) }
-  prove fits(clean, width)
 }

@@ -51,9 +51,6 @@ pub fn find_faces(width: Width, spacing: Spacing, wanted: Int) -> FaceSet {
   }
 
   for bottom_row in 0..region_count(width) {
-    invariant set.width == width, set.spacing == spacing, set.faces.size < wanted, is_greedy(set)
-    invariant wants_none_before(set, bottom_row << 40)
-
     keep_from_region(edit set, bottom_row, wanted, edit ahead)
     if set.faces.size == wanted { return set }
   }
@@ -76,8 +73,6 @@ fn keep_from_region(edit set: FaceSet, bottom_row: Int, wanted: Int, edit ahead:
   region.add(set.faces)
   spec first = region
   while done < blocks.size {
-    invariant grew_from(set, old set, wanted) and set.faces.size < wanted
-    invariant region.is_for(set) and region.is_like(first)
     invariant 0 <= done <= blocks.size and wants_only(set, first, blocks[done..])
 
     starts = blocks[done..].first_items(if region.is_interleaved { blocks.size } else { ahead })
@@ -104,8 +99,6 @@ fn keep_from_blocks(edit set: FaceSet, edit region: Region, starts: [Dots], want
 
   var unfinished = copy starts, offered = 0
   while not unfinished.is_empty() {
-    invariant grew_from(set, old set, wanted) and set.faces.size < wanted
-    invariant region.is_for(set) and region.is_like(old region)
     invariant are_next(set, region, unfinished, end)
 
     cleared = set.faces.size
@@ -132,27 +125,13 @@ fn split(found: [Sifted], free: ProofOnly<Dots>, edit unfinished: List<Dots>) ->
   claim is_split(found, result, unfinished, free)
 
   horizon = found.filter_map(block => block.stopped_at).min() else u64.max_value()
-  prove every block in found {
-    if block.stopped_at is some(stop) { stop >= horizon }
-  }
-
   var ready = List<Dots>()
   unfinished.clear()
   for done, block in found {
-    invariant is_split_at(found[..done], ready, unfinished, free, horizon)
-
     count = block.candidates.partition_point(dots => dots < horizon)
     spec (ready_before, unfinished_before) = (ready, unfinished)
     ready.extend(block.candidates[..count])
     if (block.candidates.get(count) else block.stopped_at) is some(next) { unfinished.push(next) }
-    proof block_is_split(
-      block,
-      count,
-      ready[ready_before.size..],
-      unfinished[unfinished_before.size..],
-      free,
-      horizon,
-    )
     proof splits_join(
       found[..done],
       ready_before,
@@ -183,9 +162,7 @@ fn offer_in_turn(edit set: FaceSet, ready: [Dots], wanted: Int) {
     invariant grew_from(set, old set, wanted) and set.faces.size < wanted
     invariant every i in 0..done { not set.wants(ready[i]) }
 
-    prove set.faces[..cleared] == old set.faces
     proof growing_wants_less(set, old set)
-    prove wants_none_before(set, dots)
     spec before = set
     is_kept = set.offer(dots, cleared)
     proof offering_keeps_order(set, before, dots, is_kept)

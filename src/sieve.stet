@@ -82,7 +82,6 @@ pub inline fn Centers.add(edit self, center: u64) {
     }
   } by {
     unfold @miss(number, radius)
-    unfold (old self).miss(number, radius)
     gap_is_distance(center, number)
   }
 
@@ -141,26 +140,16 @@ pub fn Sieve.mark(edit self, centers: Centers, block: u16, radius: Radius, effor
   }
 
   for half in 0..2 {
-    invariant every done in 0..half {
-      every spot: Spot {
-        if centers.by_half[done].misses(done, block, spot, radius) {
-          all_miss(@seeds[done], done, spot)
-        }
-      }
-    }
-
     find_seeds(centers.by_half[half], block, radius, effort.min_reach, edit @seeds[half])
   }
 
   @open = [0; 8]
   spec seeds = @seeds
   for half in 0..2 {
-    invariant @seeds == seeds
     invariant every spot: Spot {
       if spot.half() < half and is_missed(seeds, spot) { @lets_through(spot) }
     }
 
-    spec before = self
     strips = @mark_half(half, effort.steps)
     spec marked = self
     if strips != 0 { @note_open_lines(half, strips) }
@@ -169,18 +158,7 @@ pub fn Sieve.mark(edit self, centers: Centers, block: u16, radius: Radius, effor
     } by {
       line_is_in_half(spot)
       words.gap_is_open(marked.maps[1][spot.line / 2][spot.word], spot.bit)
-      cases spot.half() == half
     }
-  }
-
-  prove every number: u32 {
-    if number / block_size == block and centers.miss(number, radius) {
-      @is_survivor(number % block_size)
-    }
-  } by {
-    unfold centers.miss(number, radius)
-    unfold @is_survivor(number % block_size)
-    prove is_missed(seeds, spot_at(number % block_size))
   }
 }
 
@@ -205,7 +183,6 @@ fn Sieve.mark_half(edit self, half: Int, steps: Steps) -> u16 {
   }
 
   for left in reverse 2..whole_steps + 1 {
-    invariant @maps[0] == (old @maps)[0]
     invariant every spot: Spot {
       if is_missed(@seeds, spot) {
         spares(@maps[2 - left % 2], (half + left - 1) % 2, left - 1, spot)
@@ -266,7 +243,6 @@ simd fn Sieve.note_open_lines(edit self, half: Int, strips: u16) {
   simd512.enable()
   var left = strips
   while left != 0 {
-    invariant @extends(old self, half)
     invariant every at in 0..half_lines {
       if has_bit(strips, at / strip_lines) and not has_bit(left, at / strip_lines) {
         @has_noted(half, at)
@@ -296,10 +272,6 @@ inline fn open_lines(map: Half, strip: Int) -> u16 {
 
   var open: u16 = 0
   for i in 0..strip_lines {
-    invariant every j in 0..i {
-      if has_gap(map[strip * strip_lines + j]) { has_bit(open, j) }
-    }
-
     open = with_bit_if(open, i, open_words(map[strip * strip_lines + i]) != 0)
   }
 
@@ -311,7 +283,6 @@ inline fn Sieve.note_open_line(edit self, half: Int, at: Int) {
   claim @extends(old self, half) and @has_noted(half, at)
 
   line = line_number(at, half)
-  proof set_bit_if(@open[line / 64], line % 64, true)
   @open[line / 64] |= u64(1) << (line % 64)
   if half == 0 { @maps[0][at] = @maps[1][at] }
 }
@@ -401,14 +372,10 @@ simd fn find_seeds(
   furthest = u8(radius - min_reach)
   var distances = [u8(0); 64]
   for index, group in shelf.groups {
-    invariant are_from(seeds, shelf, block, radius)
-
     for k in 0..64 { distances[k] = u8((group.blocks[k] ^ block).count_ones()) }
     var near = masks.bitmask_x64(k => distances[k] <= furthest)
     near &= u64.max_value() >> max(64 * index + 64 - shelf.size, 0)
-    proof words.low_bits(max(64 * index + 64 - shelf.size, 0))
     while near != 0 {
-      invariant are_from(seeds, shelf, block, radius)
       invariant every k in 0..64 {
         if has_bit(near, k) { 64 * index + k < shelf.size }
       }
@@ -445,17 +412,7 @@ simd fn plant(seeds: [Seed], steps: Int, edit map: Half) {
   }
 
   simd512.enable()
-  for seed in seeds {
-    invariant every half in 0..2 {
-      every spot: Spot {
-        if all_miss(seeds, half, spot) and spares(old map, half, steps, spot) {
-          spares(map, half, steps, spot)
-        }
-      }
-    }
-
-    add_marks(edit map[line_of(seed)], ball_of(seed, steps))
-  }
+  for seed in seeds { add_marks(edit map[line_of(seed)], ball_of(seed, steps)) }
 }
 
 // Plants and takes the first step in one go, which is quicker if the seeds are few.
@@ -471,24 +428,8 @@ simd fn plant_around(seeds: [Seed], steps: Int, edit map: Half) {
 
   simd512.enable()
   for seed in seeds {
-    invariant every half in 0..2 {
-      every spot: Spot {
-        if all_miss(seeds, half, spot) and spares(old map, 1 - half, steps - 1, spot) {
-          spares(map, 1 - half, steps - 1, spot)
-        }
-      }
-    }
-
     (line, ball) = (line_of(seed), ball_of(seed, steps))
     for bit in 0..max_steps {
-      invariant every half in 0..2 {
-        every spot: Spot {
-          if all_miss(seeds, half, spot) and spares(old map, 1 - half, steps - 1, spot) {
-            spares(map, 1 - half, steps - 1, spot)
-          }
-        }
-      }
-
       prove every half in 0..2 {
         every spot: Spot {
           line_gap(line, half, spot) <= line_gap(line ^ ((1 << bit) / 2), 1 - half, spot) + 1
@@ -599,21 +540,13 @@ inline fn keep_common(edit common: Line, line: Line) {
   claim has_gap(common) == (has_gap(old common) or has_gap(line))
 
   for k in 0..line_words { common[k] &= line[k] }
-  prove every k in 0..line_words {
-    (common[k] == u64.max_value())
-      == ((old common)[k] == u64.max_value() and line[k] == u64.max_value())
-  }
 }
 
 inline fn step_strip(from: Half, strip: Int, visit: fn(Int, Line)) {
   require 0 <= strip < strip_count
 
   var own = [[u64(0); line_words]; strip_lines]
-  for i in 0..strip_lines {
-    invariant every j in 0..i { own[j] == from[strip * strip_lines + j] }
-
-    own[i] = from[strip * strip_lines + i]
-  }
+  for i in 0..strip_lines { own[i] = from[strip * strip_lines + i] }
 
   for i in 0..strip_lines {
     var line: Line = [0; line_words]

@@ -105,7 +105,6 @@ simd fn tally_throws(dice: Dice, dirt: Dirt, seed: u64, start: Int, count: Int) 
   smudges = Odds.new(dirt.smudges / 100.0)
   var tally = Tally {}, batch = Batch.new(), first = start
   while first < start + count {
-    invariant start <= first <= max(start + count, start)
     invariant tally.size() == first - start and tally.is_honest(dice.set.spacing)
 
     size = min(batch_size, start + count - first)
@@ -130,6 +129,7 @@ simd fn tally_throws(dice: Dice, dirt: Dirt, seed: u64, start: Int, count: Int) 
   tally
 }
 
+// Counts a batch's throws as if the reader had read each of them.
 inline fn Tally.add_batch(edit self, dice: Dice, batch: Batch, size: Int) {
   require 0 <= size <= batch_size
   proved require every throw in 0..size { batch.is_throw_of(dice, throw) }
@@ -139,9 +139,7 @@ inline fn Tally.add_batch(edit self, dice: Dice, batch: Batch, size: Int) {
   for group in 0..size.ceil_div(64) {
     invariant @adds(old self, throws[..min(64 * group, size)])
 
-    spec before = self
     @add_group(dice, batch, size, 64 * group)
-    proof adding_twice(self, before, old self, throws, 64 * group, min(64 * group + 64, size))
   }
 }
 
@@ -156,10 +154,6 @@ inline fn Tally.add_group(edit self, dice: Dice, batch: Batch, size: Int, first:
   half = u8(dice.set.spacing / 2)
   counts = batch.wrong_dots[first..first + 64]
   thrown = u64.max_value() >> max(first + 64 - size, 0)
-  prove every k in 0..64 { has_bit(thrown, k) == (k < throws.size) } by {
-    words.low_bits(max(first + 64 - size, 0))
-  }
-
   prove every k in 0..throws.size {
     counts[k] == throws[k].wrong_dots() and throws[k].is_read_by(dice)
   }
@@ -169,10 +163,6 @@ inline fn Tally.add_group(edit self, dice: Dice, batch: Batch, size: Int, first:
 
     outcome: Outcome = if 2 * wrong_dots < dice.set.spacing { :right } else { :refused }
     matching = thrown & masks.bitmask_x64(k => counts[k] == u8(wrong_dots))
-    prove every k in 0..64 {
-      has_bit(matching, k) == (k < throws.size and counts[k] == wrong_dots)
-    }
-
     proof row_is_counted(throws, dice, wrong_dots, outcome, matching)
     @by_wrong_dots[wrong_dots][Int(outcome)] += matching.count_ones()
   }
@@ -241,7 +231,6 @@ fn throw_once(dice: Dice, dirt: Dirt, seed: u64, index: Int) -> Throw {
     0,
     dice.set.width,
   )
-  prove fits(seen, dice.set.width)
   Throw { landing, clean, seen, reading: dice.read(seen) }
 }
 

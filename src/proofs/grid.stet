@@ -87,11 +87,6 @@ pub proof fn orient_keeps_joins(a: Dots, b: Dots, width: Width, orientation: Ori
   claim orient(a | b, width, orientation)
     == orient(a, width, orientation) | orient(b, width, orientation)
 
-  prove every k in 0..64 {
-    has_bit(form(a | b, width, orientation), k)
-      == has_bit(form(a, width, orientation) | form(b, width, orientation), k)
-  } by bits
-
   words.same_bits_are_equal(
     form(a | b, width, orientation),
     form(a, width, orientation) | form(b, width, orientation),
@@ -110,7 +105,6 @@ pub proof fn more_dots_make_later_forms(
 ) {
   require both == dots | more, every p in 0..8 { forms[p] == orient(both, width, p) }
   claim every p in 0..8 { orient(dots, width, p) <= forms[p] } by {
-    orient_keeps_joins(dots, more, width, p)
     words.joining_never_lowers(orient(dots, width, p), orient(more, width, p), forms[p])
   }
 }

@@ -70,7 +70,6 @@ proof fn parts_add_up(a: Dots, b: Dots, width: Width) {
   claim (squeeze(a & ~quarter) ^ squeeze(b & ~quarter)).count_ones()
     == distance(a, b) - distance(a & quarter, b & quarter)
 
-  prove fits(a ^ b, width)
   key_keeps_distance(a, b, width)
   squeeze_keeps_count(a ^ b, width)
   squeeze_keeps_differences(a, b, width)
@@ -105,7 +104,6 @@ proof fn squeeze_keeps_count(dots: Dots, width: Width) {
   prove rest.count_ones() == upper.count_ones() + lower.count_ones() by bits
   prove squeeze(rest) == squeeze(upper) | squeeze(lower) by bits
   prove squeeze(upper) & squeeze(lower) == 0 by bits
-  prove squeeze(upper).count_ones() == upper.count_ones() by bits
   prove squeeze(lower).count_ones() == lower.count_ones() by bits
   words.counts_add_up(squeeze(upper), squeeze(lower))
 }
@@ -188,7 +186,6 @@ proof fn filed_form_is_near(
     is_near(dots, faces, radius)
   }
 
-  grid.orient_turns_and_mirrors(dots, width, turn)
   prove every face in faces {
     every p in 0..8 {
       if is_filed_as(face[p], quarter, at, other) {
@@ -242,7 +239,6 @@ proof fn form_has_a_pass(
   spec turned = face[grid.combined(p, turn)]
   grid.forms_are_closed(face, p, turn, index.width)
   grid.forms_are_closed(face, grid.combined(p, turn), 0, index.width)
-  grid.orient_turns_and_mirrors(dots, index.width, turn)
   grid.orient_keeps_distance(dots, form, index.width, turn)
   parts_add_up(orient(dots, index.width, turn), turned, index.width)
   prove is_filed_as(

@@ -13,12 +13,8 @@ proof fn some_form_is_close(dots: Dots, width: Width, spacing: Int) {
     orbits_differ_little(dots, width, 6)
     prove cells == grid.all_cells(width) and cells.count_ones() == width * width by bits
     prove every p in 1..8 { differences(dots, width, p, cells) >= spacing } by {
-      unfold faces.is_unlike_own_forms(dots, width, spacing)
       whole_grid_differs(dots, width, p, cells)
     }
-
-    prove 7 * spacing <= all_differences(dots, width, cells)
-    prove 7 * spacing > 4 * width * width by { cases width }
   }
 }
 
@@ -117,9 +113,6 @@ proof fn differences_split(dots: Dots, width: Width, cells: Dots, part: Dots) {
     differences(dots, width, p, cells)
       == differences(dots, width, p, part) + differences(dots, width, p, cells & ~part)
   } by {
-    unfold differences(dots, width, p, cells)
-    unfold differences(dots, width, p, part)
-    unfold differences(dots, width, p, cells & ~part)
     words.count_splits(dots ^ orient(dots, width, p), cells, part)
   }
 }

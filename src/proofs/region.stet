@@ -29,14 +29,10 @@ proof fn sizes_are_known(region: Region) {
     4 => 65_536
     5 => 1 << 25
     else => 1 << 30
-  } by {
-    cases region.width
   }
 
   claim every number: u64 {
     region.layout.has(number) == (number < region.size * region_count(region.width))
-  } by {
-    cases region.width
   }
 }
 
@@ -54,10 +50,8 @@ proof fn grid_has_number(region: Region, dots: Dots) {
   }
 
   if region.has(dots) {
-    sizes_are_known(region)
     every_grid_has_a_number(region.layout, dots)
     numbers_give_grids(region.layout, region.layout.number(dots))
-    prove whole_number(region.bottom_row, region.number(dots)) == region.layout.number(dots)
   }
 }
 
@@ -72,12 +66,8 @@ proof fn layouts_keep_order(layout: Layout, a: u64, b: u64) {
     (layout.grid(a) & ~free) + free < layout.grid(b) & ~free
   }
 
-  numbers_give_grids(layout, a)
-  numbers_give_grids(layout, b)
-  numbers_give_grids(layout, block_size - 1)
   prove every i in 0..5 { keeps_order(layout_at(i), a, b) } by bits
   prove keeps_order(layout_at(layout.place()), a, b)
-  prove keeps_order(layout, a, b)
 }
 
 spec fn keeps_order(layout: Layout, a: u64, b: u64) -> Bool {
@@ -96,9 +86,6 @@ proof fn layouts_keep_blocks(layout: Layout, number: u64) {
   spec free = layout.grid(block_size - 1)
   claim layout.grid(number & ~(block_size - 1)) == layout.grid(number) & ~free
 
-  numbers_give_grids(layout, number)
-  numbers_give_grids(layout, number & ~(block_size - 1))
-  numbers_give_grids(layout, block_size - 1)
   prove every i in 0..5 {
     layout_at(i).dots(number & ~(block_size - 1))
       == layout_at(i).dots(number) & ~layout_at(i).dots(block_size - 1)
@@ -113,9 +100,6 @@ proof fn block_has_grid(region: Region, number: Number) {
 
   spec whole = whole_number(region.bottom_row, number)
   layouts_keep_blocks(region.layout, whole)
-  prove whole & ~(block_size - 1) == whole - whole % block_size by bits
-  prove whole & ~(block_size - 1) == whole_number(region.bottom_row, number - number % block_size)
-  unfold block_of(region.grid(number), region.free)
 }
 
 proof fn numbers_keep_order(region: Region, a: Number, b: Number) {
@@ -124,7 +108,6 @@ proof fn numbers_keep_order(region: Region, a: Number, b: Number) {
   }
 
   if a < region.size and b < region.size {
-    sizes_are_known(region)
     block_has_grid(region, a)
     block_has_grid(region, b)
     layouts_keep_order(
@@ -137,7 +120,6 @@ proof fn numbers_keep_order(region: Region, a: Number, b: Number) {
       whole_number(region.bottom_row, b),
       whole_number(region.bottom_row, a),
     )
-    cases a / block_size == b / block_size, a / block_size < b / block_size
   }
 }
 
@@ -157,7 +139,6 @@ proof fn blocks_are_in_order(region: Region, a: Size, b: Size) {
   require a < b, b * block_size < region.size
   claim region.is_before(region.grid(a * block_size), region.grid(b * block_size))
 
-  sizes_are_known(region)
   block_has_grid(region, a * block_size)
   block_has_grid(region, b * block_size)
   layouts_keep_order(
@@ -206,8 +187,6 @@ proof fn fuller_forms_are_later(region: Region, number: Number, fullest: Forms) 
   }
 
   spec whole = whole_number(region.bottom_row, number)
-  prove whole | (block_size - 1) == whole - whole % block_size + block_size - 1 by bits
-  prove whole | (block_size - 1) == whole_number(region.bottom_row, last)
   more_dots_come_later(fullest, region.layout, whole, whole_number(region.bottom_row, last))
 }
 
@@ -244,14 +223,6 @@ proof fn next_digit(bottom_row: BottomRow, number: Number, place: Int) {
 
 proof fn no_dots_have_no_forms(layout: Layout) {
   claim are_forms_of([0; orientation_count], layout, 0)
-
-  numbers_give_grids(layout, 0)
-  close_to_nothing(layout)
-}
-
-proof fn close_to_nothing(layout: Layout) {
-  claim layout.dots(0) == 0 by bits
-  claim every p in 0..8 { orient(0, layout.width, p) == 0 } by bits
 }
 
 proof fn forms_join(both: Forms, first: Forms, second: Forms, layout: Layout, a: u64, b: u64) {
@@ -260,9 +231,7 @@ proof fn forms_join(both: Forms, first: Forms, second: Forms, layout: Layout, a:
   claim are_forms_of(both, layout, a | b)
 
   joining_numbers_joins_grids(layout, a, b)
-  prove every p in 0..8 { both[p] == orient(layout.grid(a | b), layout.width, p) } by {
-    grid.orient_keeps_joins(layout.grid(a), layout.grid(b), layout.width, p)
-  }
+  prove every p in 0..8 { both[p] == orient(layout.grid(a | b), layout.width, p) }
 }
 
 proof fn last_digit(region: Region, first: Number, k: Size, forms: Forms, shared_forms: Forms) {
@@ -274,11 +243,9 @@ proof fn last_digit(region: Region, first: Number, k: Size, forms: Forms, shared
     and is_face(forms, region.width)
 
   spec whole = whole_number(region.bottom_row, first)
-  sizes_are_known(region)
   prove digit_value(region.bottom_row, k) == k
   prove if whole % 64 == 0 { whole | u64(k) == whole + k } by bits
   forms_join(forms, shared_forms, region.digit_forms[k], region.layout, whole, u64(k))
-  prove whole | u64(k) == whole_number(region.bottom_row, first + k)
   number_has_grid(region, first + k)
   grid.forms_make_a_face(forms, region.layout.grid(whole | u64(k)), region.layout.width)
 }
@@ -295,22 +262,6 @@ spec fn centers_are_fair(
   every number in 0..region_size {
     is_near(layout.grid(whole_number(bottom_row, number)), faces, spacing - 1)
       or centers.miss(u32(number), spacing - 1)
-  }
-}
-
-proof fn more_faces_are_fair(
-  centers: Centers,
-  layout: Layout,
-  bottom_row: BottomRow,
-  faces: [Forms],
-  more: [Forms],
-  spacing: Int,
-) {
-  require centers_are_fair(centers, layout, bottom_row, faces, spacing)
-  claim centers_are_fair(centers, layout, bottom_row, faces + more, spacing)
-
-  prove every dots: Dots {
-    if is_near(dots, faces, spacing - 1) { is_near(dots, faces + more, spacing - 1) }
   }
 }
 
@@ -360,9 +311,7 @@ proof fn center_keeps_distance(form: u64, bottom_row: BottomRow, number: Number)
   prove (center >> region_bits).count_ones() == differences
     and center % region_size == form % region_size by bits
   distance_splits_at_row(whole, form)
-  distance_splits_at_row(u64(number), center)
   prove whole >> region_bits == bottom_row and whole % region_size == number
-  prove u64(number) >> region_bits == 0 and u64(number) % region_size == number
 }
 
 proof fn distance_splits_at_row(a: u64, b: u64) {
@@ -374,8 +323,6 @@ proof fn distance_splits_at_row(a: u64, b: u64) {
 proof fn wanted_grid_is_missed(region: Region, set: FaceSet, number: Number) {
   require region.is_for(set)
   claim if set.wants(region.grid(number)) { region.centers.miss(u32(number), set.spacing - 1) }
-
-  unfold set.wants(region.grid(number))
 }
 
 // Checking the survivors
@@ -398,9 +345,7 @@ spec fn Region.has_checked(self, set: FaceSet, candidates: [Dots], start: Int, e
 
 proof fn checking_starts(region: Region, set: FaceSet, start: Number) {
   require start < region.size
-  claim region.has_checked(set, [], start, start) by {
-    unfold region.has_checked(set, [], start, start)
-  }
+  claim region.has_checked(set, [], start, start)
 }
 
 proof fn checking_skips(
@@ -414,9 +359,6 @@ proof fn checking_skips(
   require region.has_checked(set, candidates, start, from), from <= to <= region.end_of_block(start)
   require every number in from..to { not set.wants(region.grid(number)) }
   claim region.has_checked(set, candidates, start, to)
-
-  unfold region.has_checked(set, candidates, start, from)
-  unfold region.has_checked(set, candidates, start, to)
 }
 
 proof fn checking_finds(
@@ -430,8 +372,6 @@ proof fn checking_finds(
   require set.is_clear(region.grid(number))
   claim region.has_checked(set, candidates + [region.grid(number)], start, number + 1)
 
-  unfold region.has_checked(set, candidates, start, number)
-  unfold region.has_checked(set, candidates + [region.grid(number)], start, number + 1)
   prove every earlier in start..number {
     leads_to(region.grid(earlier), region.grid(number), region.free)
   } by {
@@ -456,15 +396,12 @@ proof fn checking_stops(
     numbers_keep_order(region, stop, number)
   }
 
-  unfold region.has_checked(set, candidates, start, stop)
   prove every number in start..stop + 1 {
     region.has(region.grid(number))
       and leads_to(region.grid(start), region.grid(number), region.free)
       and leads_to(region.grid(number), region.grid(stop), region.free)
   } by {
     number_has_grid(region, number)
-    numbers_keep_order(region, start, number)
-    numbers_keep_order(region, number, stop)
   }
 }
 
@@ -494,10 +431,6 @@ pub proof fn block_ends_in_region(region: Region, dots: Dots) {
 
   numbers_give_grids(region.layout, block_size - 1)
   prove region.layout.dots(block_size - 1) >> 40 == 0 by { free_cells_are_above(region.layout) }
-  unfold block_of(dots, region.free)
-  prove if region.free >> 40 == 0 {
-    ((dots & ~region.free) + region.free) >> 40 == dots >> 40
-  } by bits
 }
 
 proof fn free_cells_are_above(layout: Layout) {

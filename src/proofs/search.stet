@@ -75,32 +75,6 @@ spec fn is_split(found: [Sifted], ready: [Dots], unfinished: [Dots], free: Dots)
   any horizon: Dots { is_split_at(found, ready, unfinished, free, horizon) }
 }
 
-proof fn block_is_split(
-  block: Sifted,
-  count: Size,
-  ready: [Dots],
-  unfinished: [Dots],
-  free: Dots,
-  horizon: Dots,
-) {
-  require block.is_in_order(free), if block.stopped_at is some(stop) { stop >= horizon }
-  require count <= block.candidates.size, ready == block.candidates[..count]
-  require count == 0 or block.candidates[count - 1] < horizon
-  require count == block.candidates.size or block.candidates[count] >= horizon
-  require match block.candidates.get(count) else block.stopped_at {
-    some(next) => unfinished == [next]
-    none => unfinished.size == 0
-  }
-
-  claim is_split_at([block], ready, unfinished, free, horizon)
-
-  prove every i in count..block.candidates.size {
-    leads_to(unfinished[0], block.candidates[i], free)
-  }
-
-  prove if block.stopped_at is some(stop) { leads_to(unfinished[0], stop, free) }
-}
-
 proof fn splits_join(
   found: [Sifted],
   ready: [Dots],
@@ -161,12 +135,6 @@ proof fn growing_wants_less(set: FaceSet, before: FaceSet) {
   require extends(set, before)
   claim every dots: Dots {
     if set.wants(dots) { before.wants(dots) }
-  } by {
-    unfold set.wants(dots)
-    unfold before.wants(dots)
-    prove if is_near(dots, before.faces, before.spacing - 1) {
-      is_near(dots, set.faces, set.spacing - 1)
-    }
   }
 }
 
@@ -181,8 +149,6 @@ proof fn offering_keeps_order(set: FaceSet, before: FaceSet, dots: Dots, is_kept
     if set.wants(other) { before.wants(other) }
   }
 
-  growing_wants_less(set, before)
-  unfold set.wants(dots)
   if is_kept {
     prove set.faces[before.faces.size][0] == dots and set.faces[..before.faces.size] == before.faces
     prove is_near(dots, set.faces, set.spacing - 1)
@@ -191,8 +157,6 @@ proof fn offering_keeps_order(set: FaceSet, before: FaceSet, dots: Dots, is_kept
     } by {
       first_forms_decide(before, dots, other)
     }
-
-    prove every i in 0..before.faces.size { set.faces[..i] == before.faces[..i] }
   }
 }
 
@@ -211,7 +175,6 @@ proof fn first_forms_decide(set: FaceSet, end: Int, dots: Dots) {
     }
 
     unfold set.wants(dots)
-    prove set.wants(dots)
   }
 }
 
@@ -224,14 +187,6 @@ proof fn wanted_grids_are_in_blocks(set: FaceSet, region: Region, blocks: [Dots]
   }
 
   claim wants_only(set, region, blocks)
-
-  prove every dots: Dots {
-    if set.wants(dots) {
-      fits(dots, region.width) and grid.is_first_form(dots, region.width)
-    }
-  } by {
-    unfold set.wants(dots)
-  }
 }
 
 spec fn are_blocks_of(region: Region, blocks: [Dots]) -> Bool {
@@ -247,8 +202,6 @@ proof fn next_blocks_come_first(set: FaceSet, region: Region, blocks: [Dots], co
   claim are_next(set, region, blocks[..count], blocks[count - 1] + region.free + 1)
 
   block_ends_in_region(region, blocks[count - 1])
-  prove every i in 0..count { blocks[i] <= blocks[count - 1] }
-  prove every i in count..blocks.size { blocks[i] > blocks[count - 1] + region.free }
   prove every dots: Dots {
     if set.wants(dots) and dots <= blocks[count - 1] + region.free {
       region.has(dots) and blocks[..count].has(block_of(dots, region.free))
@@ -277,6 +230,5 @@ proof fn walk_is_over(set: FaceSet) {
   require wants_none_before(set, region_count(set.width) << 40)
   claim every dots: Dots { not is_keepable(dots, set.faces, set.width, set.spacing) } by {
     first_forms_decide(set, region_count(set.width) << 40, dots)
-    prove if fits(dots, set.width) { dots >> 40 < region_count(set.width) } by bits
   }
 }

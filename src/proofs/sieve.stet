@@ -148,23 +148,8 @@ proof fn gap_is_distance(center: u64, number: u32) {
     == (u64(number) ^ center).count_ones()
 
   spec (own, seed) = (spot_at(Int(center % block_size)), seed_for(center))
-  line_is_in_half(own)
   prove line_of(seed) == own.line / 2 and half == own.half()
   prove seed % 64 == own.bit and (seed >> 16) % line_words == own.word
-  unfold line_gap(line_of(seed), half, spot)
-  unfold gap_in_line(seed, spot)
-  fields_add_up(center, number)
-}
-
-proof fn fields_add_up(center: u64, number: u32) {
-  require center < block_size << 16
-
-  spec (own, spot) = (spot_at(Int(center % block_size)), spot_at(number % block_size))
-  claim (u64(number) ^ center).count_ones()
-    == (u16(center / block_size) ^ u16(number / block_size)).count_ones()
-      + (own.line ^ spot.line).count_ones()
-      + (own.word ^ spot.word).count_ones()
-      + (own.bit ^ spot.bit).count_ones() by bits
 }
 
 proof fn seed_is_from(
@@ -187,10 +172,6 @@ proof fn seed_is_from(
   spec stored = shelf.groups[index].seeds[k]
   prove shelf.center(64 * index + k) == (shelf.groups[index].blocks[k], stored)
   prove reach_of(seed) == reach and line_of(seed) == line_of(stored)
-  prove every spot: Spot { gap_in_line(seed, spot) == gap_in_line(stored, spot) } by {
-    unfold gap_in_line(seed, spot)
-    unfold gap_in_line(stored, spot)
-  }
 }
 
 proof fn ball_is_within_reach(seed: Seed, steps: Int, spot: Spot) {
@@ -202,7 +183,6 @@ proof fn ball_is_within_reach(seed: Seed, steps: Int, spot: Spot) {
     gap_in_line(seed, spot) + steps <= reach_of(seed)
   }
 
-  unfold gap_in_line(seed, spot)
   prove shape % line_words == (seed >> 16) % line_words
     and shape / line_words == max_steps - steps + reach_of(seed)
 }
@@ -215,13 +195,6 @@ proof fn neighbors_are_close(at: Int, change: Int, half: Int, spot: Spot) {
   require 0 <= at < half_lines, 0 <= change < half_lines, change.count_ones() <= 1, 0 <= half < 2
   claim 0 <= at ^ change < half_lines
   claim (line_gap(at, half, spot) - line_gap(at ^ change, 1 - half, spot)).abs() <= 1
-
-  unfold line_gap(at, half, spot)
-  unfold line_gap(at ^ change, 1 - half, spot)
-  prove (
-    (line_number(at, half) ^ spot.line).count_ones()
-      - (line_number(at ^ change, 1 - half) ^ spot.line).count_ones()
-  ).abs() <= 1 by bits
 }
 
 proof fn neighbors_in_strips(
@@ -245,7 +218,6 @@ proof fn neighbors_in_strips(
       | from[(strip ^ 8) * strip_lines + i][k]
 
   places_in_strips(strip, i)
-  unfold stepped(from, strip * strip_lines + i, k)
 }
 
 proof fn places_in_strips(strip: Int, i: Int) {
@@ -283,31 +255,6 @@ proof fn marks_come_from_neighbors(from: Half, at: Int, spot: Spot) {
   }
 
   claim not has_bit(stepped(from, at, spot.word), spot.bit)
-
-  spec k = spot.word
-  unfold stepped(from, at, k)
-  prove at ^ 0 == at
-  none_has_bit(
-    from[at][k],
-    from[at ^ 1][k],
-    from[at ^ 2][k],
-    from[at ^ 4][k],
-    from[at ^ 8][k],
-    spot.bit,
-  )
-  none_has_bit(
-    from[at][k] | from[at ^ 1][k] | from[at ^ 2][k] | from[at ^ 4][k] | from[at ^ 8][k],
-    from[at ^ 16][k],
-    from[at ^ 32][k],
-    from[at ^ 64][k],
-    from[at ^ 128][k],
-    spot.bit,
-  )
-}
-
-proof fn none_has_bit(a: u64, b: u64, c: u64, d: u64, e: u64, k: BitNumber) {
-  claim has_bit(a | b | c | d | e, k)
-    == (has_bit(a, k) or has_bit(b, k) or has_bit(c, k) or has_bit(d, k) or has_bit(e, k)) by bits
 }
 
 proof fn whole_step_spares(from: Half, to: Half, half: Int, left: Int, spot: Spot) {
@@ -331,7 +278,6 @@ proof fn last_step_spares(from: Half, spot: Spot) {
 
   only_own_line_has_no_gap(spot.line / 2, spot)
   step_spares(from, 1 - spot.half(), 1, spot.line / 2, spot)
-  words.gap_is_open(word, spot.bit)
 }
 
 proof fn spared_at_last(map: Half, spot: Spot) {
@@ -347,22 +293,15 @@ proof fn spared_at_last(map: Half, spot: Spot) {
 proof fn only_own_line_has_no_gap(at: Int, spot: Spot) {
   require 0 <= at < half_lines
   claim (line_gap(at, spot.half(), spot) <= 0) == (at == spot.line / 2)
-
-  unfold line_gap(at, spot.half(), spot)
-  prove ((line_number(at, spot.half()) ^ spot.line).count_ones() == 0)
-    == (at == spot.line / 2) by bits
 }
 
 proof fn closed_lines_are_passed(sieve: Sieve, line: LineNumber) {
   spec ahead = sieve.open[line / 64] >> (line % 64)
   spec next = if ahead == 0 { (line / 64 + 1) * 64 } else { line + ahead.trailing_zeros() }
   claim ahead == 0 or (next < 2 * half_lines and sieve.is_open(next))
-  claim every place in line * 512..next * 512 { not sieve.is_survivor(place) } by {
-    unfold sieve.is_survivor(place)
-  }
+  claim every place in line * 512..next * 512 { not sieve.is_survivor(place) }
 
   words.next_bit(sieve.open[line / 64], line % 64)
-  prove every other in line..next { other / 64 == line / 64 and not sieve.is_open(other) }
 }
 
 proof fn full_words_are_passed(sieve: Sieve, line: LineNumber, from: Int, to: Int) {
@@ -371,13 +310,7 @@ proof fn full_words_are_passed(sieve: Sieve, line: LineNumber, from: Int, to: In
     sieve.maps[line.count_ones() % 2][line / 2][k] == u64.max_value()
   }
 
-  claim every place in line * 512 + 64 * from..line * 512 + 64 * to {
-    not sieve.is_survivor(place)
-  } by {
-    unfold sieve.is_survivor(place)
-    prove spot_at(place).line == line and from <= spot_at(place).word < to
-    words.gap_is_open(sieve.maps[line.count_ones() % 2][line / 2][spot_at(place).word], place % 64)
-  }
+  claim every place in line * 512 + 64 * from..line * 512 + 64 * to { not sieve.is_survivor(place) }
 }
 
 proof fn word_has_survivors(sieve: Sieve, line: LineNumber, word: WordNumber, skipped: BitNumber) {
@@ -387,10 +320,5 @@ proof fn word_has_survivors(sieve: Sieve, line: LineNumber, word: WordNumber, sk
   claim every k in 0..64 {
     has_bit(~marks & (u64.max_value() <<% skipped), k)
       == (k >= skipped and sieve.is_survivor(line * 512 + 64 * word + k))
-  } by {
-    unfold sieve.is_survivor(line * 512 + 64 * word + k)
-    prove spot_at(line * 512 + 64 * word + k) == Spot { line, word, bit: k }
-    prove has_bit(~marks & (u64.max_value() <<% skipped), k)
-      == (k >= skipped and not has_bit(marks, k)) by bits
   }
 }

@@ -115,9 +115,6 @@ proof fn next_is_counted(throws: [Throw], rows: Int, from: Int, next: Int) {
           + Int(throws[next].wrong_dots() == wrong_dots and throws[next].outcome() == outcome)
     }
   }
-
-  none_is_left(throws[..next], rows, from)
-  prove throws[..next][..from] == throws[..from]
 }
 
 proof fn none_is_left(throws: [Throw], rows: Int, from: Int) {
@@ -126,24 +123,7 @@ proof fn none_is_left(throws: [Throw], rows: Int, from: Int) {
     every outcome: Outcome {
       count_in(throws, wrong_dots, outcome) == count_in(throws[..from], wrong_dots, outcome)
     }
-  } by {
-    prove count_in(throws[from..], wrong_dots, outcome) == 0
   }
-}
-
-proof fn adding_twice(
-  last: Tally,
-  middle: Tally,
-  first: Tally,
-  throws: [Throw],
-  split: Int,
-  end: Int,
-) {
-  require 0 <= split <= end <= throws.size
-  require middle.adds(first, throws[..split]), last.adds(middle, throws[split..end])
-  claim last.adds(first, throws[..end])
-
-  prove throws[..end] == throws[..split] + throws[split..end]
 }
 
 proof fn adding_keeps_rules(after: Tally, before: Tally, throws: [Throw], dice: Dice) {
@@ -157,13 +137,6 @@ proof fn adding_keeps_rules(after: Tally, before: Tally, throws: [Throw], dice: 
       and throw.wrong_dots() <= max_cells
   } by {
     outcome_is_possible(throw, dice)
-  }
-
-  prove every wrong_dots in 0..max_cells + 1 {
-    every outcome: Outcome {
-      is_possible(outcome, wrong_dots, dice.set.spacing)
-        or count_in(throws, wrong_dots, outcome) == 0
-    }
   }
 
   rows_add_up(after, before, throws, max_cells + 1)

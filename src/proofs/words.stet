@@ -28,9 +28,7 @@ pub proof fn ones_count_items<T: Exact>(mask: u64, items: [T], test: fn(T) -> Bo
   decreases items.size
   claim mask.count_ones() == items.count(test)
 
-  if items.size == 0 {
-    same_bits_are_equal(mask, 0)
-  } else {
+  if items.size > 0 {
     clearing_a_bit(mask, items.size - 1)
     ones_count_items(mask & ~(u64(1) <<% (items.size - 1)), items[..items.size - 1], test)
   }
