@@ -95,6 +95,18 @@ shortage = run("--grid 6 --distance 16", exit_code=1)
 assert shortage.stdout == ""
 assert "the 68,719,476,736 grids of 6 by 6 yield 9, and the dice need 30" in shortage.stderr
 
+# The proofs are about runs that end without a panic, so try each grid at each distance. The limits
+# come from the program as it was before it was tuned.
+for width, widest in {3: 2, 4: 8, 5: 11, 6: 18}.items():
+    for distance in range(1, 22):
+        if distance <= widest:
+            check_design(width, distance, dice=1, faces_per_die=3, throws=2000)
+        else:
+            shortage = run(f"--grid {width} --distance {distance} --dice 1 --faces 3", exit_code=1)
+            found = {(5, 12): 2, (6, 19): 1, (6, 20): 1}.get((width, distance), 0)
+            assert shortage.stdout == ""
+            assert f"yield {found}, and the dice need 3." in shortage.stderr
+
 # These come from the program as it was before it was tuned, when it compared each face with all
 # the others and gave every throw to the reader.
 check_known("--grid 5 --distance 7 --throws 100000000", "7772ea142a1c4597")
