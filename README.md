@@ -74,21 +74,36 @@ less time, and a build with only AVX2 takes about twice as long.
 At a distance of 6 or less, faces come so close together that the search mostly runs on one core.
 
 ## What's proved
-- The bit tricks really do turn and mirror a grid.
+These hold for every grid, distance, number of dice and seed. They're about the tuned code itself,
+and nothing is checked again as it runs.
+
 - Any two faces are at least the chosen distance apart, however they're turned or mirrored, and so is
-  each face from its own turned and mirrored forms. So no face is dealt twice.
-- Each face is the first grid that could be kept beside the faces before it. If the search yields
-  too few, no grid at all could join them.
+  each face from its own turned and mirrored forms. So no face is dealt twice. The bit tricks really
+  do turn and mirror a grid.
+- The search passes over no grid that fits: each face is the first grid that could be kept beside the
+  faces before it. If it yields too few, no grid at all could join them.
+- Dealing fails exactly when there are too few faces. The dice that are printed and thrown have the
+  grid, the distance and the numbers of dice and faces that were asked for.
 - A reading with fewer wrong dots than half the distance gives the right die, face and orientation.
   A reading is only ever mistaken if it has more than half.
-- The reader only answers with a face that's less than half the distance from what it saw.
-- Dealing fails exactly when the set has too few faces.
-- Each throw that's rolled is counted once, in the row for its wrong dots and the column that the
-  reader's answer gives. It's right exactly when die, face and orientation all match, and refused
-  exactly when the reader has no answer. The counts add up to `--throws`.
+- The reader answers exactly when a face is less than half the distance from what it saw.
+- A batch of throws is counted as if the reader had read each one: once, in the row for its wrong
+  dots. It's right exactly when die, face and orientation all match, refused exactly when the reader
+  has no answer, and a mistaken face exactly when the die or the face is wrong.
+- The counts add up to the number of throws. All throws with fewer wrong dots than half the distance
+  are counted as right, and no others.
+
+The proofs stop at the faces and the counts, before those become text. They cover runs that finish,
+and don't rule out a panic or a search that never ends. They rely on three tables of bit patterns,
+which the build checks. The lemmas are in src/proofs/.
 
 ## What's only tested
-- That the batches roll the same throws as making each singly does.
-- The odds of crumbs and smudges, and the report's text.
-- Reading the options, and both drawings. test/full_size.py reads the faces back from the drawings,
-  and measures their distances again.
+- That the batches roll the right throws, each of them once. The counts are compared with those from
+  making, reading and judging each throw singly, at distances from 1 to 10 and at 13.
+- The odds of each landing, and of crumbs and smudges.
+- That a run finishes. test/full_size.py tries each grid at each distance from 1 to 21.
+- Reading the options, the exit codes, and the text of the report and of "too few faces".
+- Both drawings. test/full_size.py reads the faces back from them, and measures their distances again.
+
+The search is also compared with a plain walk that shares none of its code, and with known results
+for 5 by 5 and 6 by 6.
