@@ -1,5 +1,6 @@
 // A set of faces that are all far enough apart.
 import cpu/simd512
+import ./adjacent
 import ./grid { Dots, Forms, Width, distance, fits, is_face, is_near, orient, orientation_count }
 import ./nearby
 
@@ -10,7 +11,7 @@ pub type FaceSet {
   pub readonly width: Width,
   pub readonly spacing: Spacing,
   pub readonly faces: List<Forms>,
-  index: nearby.Index,
+  index: Index,
 }
   claim every face in @faces { is_face(face, @width) }
   // Any two forms are far enough apart, whether they belong to one face or to two.
@@ -18,7 +19,13 @@ pub type FaceSet {
   claim every i in 0..@faces.size {
     every j in 0..i { are_apart(@faces[i], @faces[j], @spacing) }
   }
-  claim @index.width == @width and @index.faces == @faces
+  claim match @index {
+    :adjacent(index) => index.width == @width and index.faces == @faces
+    :nearby(index) => index.width == @width and index.faces == @faces
+  }
+
+// At the smallest spacings most grids become faces, which would crowd `nearby`'s buckets.
+type Index = adjacent(adjacent.Index) | nearby(nearby.Index)
 
 spec fn is_self_apart(face: Forms, spacing: Int) -> Bool {
   every p in 0..8 {
@@ -36,19 +43,29 @@ spec fn are_apart(a: Forms, b: Forms, spacing: Int) -> Bool {
 pub fn FaceSet.new(width: Width, spacing: Spacing, expected: u16 = 0) -> FaceSet {
   var faces = List<Forms>()
   faces.reserve_exact(expected)
-  FaceSet { width, spacing, faces, index: nearby.Index.new(width) }
+  index: Index = if spacing - 1 <= adjacent.max_radius {
+    :adjacent(adjacent.Index.new(width))
+  } else {
+    :nearby(nearby.Index.new(width))
+  }
+
+  FaceSet { width, spacing, faces, index }
 }
 
 // Keeps the candidate if it's far enough from its own other forms, and from every form in the set.
-// It isn't compared with the first `cleared` faces, so the caller has to prove it clear of those.
+// It needn't be compared with the first `cleared` faces, as the caller proves it clear of those.
 pub fn FaceSet.offer(edit self, candidate: Dots, cleared: Size = 0) -> Bool {
   require fits(candidate, @width), cleared <= @faces.size
   proved require not is_near(candidate, @faces[..cleared], @spacing - 1)
   claim result == is_keepable(candidate, old @faces, @width, @spacing)
   claim @faces == if result { old @faces + [grid.all_forms(candidate, @width)] } else { old @faces }
 
-  if not is_clear_of(candidate, @faces[cleared..], @spacing) { return false }
-  if not is_lopsided(candidate, @width, @spacing) { return false }
+  is_clear = match @index {
+    :adjacent(_) => not @has_form_near(candidate, @spacing - 1)
+    :nearby(_) => is_clear_of(candidate, @faces[cleared..], @spacing)
+  }
+
+  if not is_clear or not is_lopsided(candidate, @width, @spacing) { return false }
 
   face = grid.all_forms(candidate, @width)
   proof upright_decides_own(face, @width, @spacing)
@@ -59,7 +76,11 @@ pub fn FaceSet.offer(edit self, candidate: Dots, cleared: Size = 0) -> Bool {
   }
 
   @faces.push(face)
-  @index.add(face)
+  match edit @index {
+    :adjacent(index) => index.add(face)
+    :nearby(index) => index.add(face)
+  }
+
   true
 }
 
@@ -89,7 +110,12 @@ pub simd fn FaceSet.has_form_near(self, dots: Dots, radius: Size) -> Bool {
   claim if fits(dots, @width) { result == is_near(dots, @faces, radius) }
 
   simd512.enable()
-  if nearby.is_worth_using(radius, @faces.size) { return @index.has_form_near(dots, radius) }
+  match @index {
+    :adjacent(index) if radius <= adjacent.max_radius => return index.has_form_near(dots, radius)
+    :nearby(index) if nearby.is_worth_using(radius, @faces.size) =>
+      return index.has_form_near(dots, radius)
+    else => {}
+  }
 
   var nearest = [u64.max_value(); orientation_count]
   for done, face in @faces {
