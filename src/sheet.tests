@@ -3,8 +3,11 @@ import ./search
 
 // Returns the number that follows the first `before` in some markup.
 fn number_after(text: Str, before: Str) -> F64 {
-  rest = text.cut_text(before).1 else panic("it has no such part")
-  rest[..rest.skip(0, digits)].to_float() else panic("no number follows")
+  leading_number(text.cut_text(before).1 else panic("it has no such part"))
+}
+
+fn leading_number(text: Str) -> F64 {
+  text[..text.skip(0, digits)].to_float() else panic("it has no number there")
 }
 
 const digits = ascii_set("0123456789.")
@@ -13,8 +16,23 @@ const digits = ascii_set("0123456789.")
 const word_width = 1.99  // "Die "
 const digit_width = 0.64
 
-test "the label of die 1000 ends before its first face" {
-  sheet = draw_sheet(deal(search.find_faces(5, 1, 1000), 1000, 1)).text()
-  width = number_after(sheet, `font-size="`) * (word_width + 4.0 * digit_width)
-  expect number_after(sheet, "<text x='") + width <= number_after(sheet, "translate(")
+test "no label reaches into a face, and no face is off the sheet, however many dice there are" {
+  set_time_limit(120s)
+  die_count = each(1, 9, 10, 99, 100, 999, 1000, 9999, 10_000)
+  sheet = draw_sheet(deal(search.find_faces(5, 1, 2 * die_count), die_count, 2)).text()
+  font_size = number_after(sheet, `font-size="`)
+  across = number_after(sheet, `viewBox="0 0 `)
+  rows = sheet.split_text("<text x='").list()[1..]
+  expect rows.size == die_count
+  for die, row in rows {
+    expect number_after(row, "Die ") == F64(die + 1)
+    var end = leading_number(row) + font_size * (word_width + F64("{die + 1}".size) * digit_width)
+    for face in row.split_text("<g ").list()[1..] {
+      left = number_after(face, "translate(")
+      expect end <= left
+      end = left + number_after(face, `<rect width="`)
+    }
+
+    expect end <= across
+  }
 }
