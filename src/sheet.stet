@@ -8,10 +8,10 @@ import ./grid { Dots, Width }
 const cell = 4
 const dot_radius = 1.5
 const margin = 6
-const label_width = 14
 
 pub fn draw_sheet(dice: Dice) -> Html {
   pitch = face_size(dice.set.width) + margin
+  left = margin + label_width(dice.die_count)
   var parts = List<Html>()
   for die in 0..dice.die_count {
     y = margin + die * pitch
@@ -20,11 +20,11 @@ pub fn draw_sheet(dice: Dice) -> Html {
     )
     for face in 0..dice.faces_per_die {
       dots = dice.dots(Landing { die, face, orientation: 0 })
-      parts.push(draw_face(dots, dice.set.width, face + 1, margin + label_width + face * pitch, y))
+      parts.push(draw_face(dots, dice.set.width, face + 1, left + face * pitch, y))
     }
   }
 
-  across = margin + label_width + dice.faces_per_die * pitch
+  across = left + dice.faces_per_die * pitch
   down = margin + dice.die_count * pitch
   """
     <svg xmlns="http://www.w3.org/2000/svg" width="{across}mm" height="{down}mm" viewBox="0 0 {across} {down}" font-family="sans-serif" font-size="3.5">
@@ -33,6 +33,9 @@ pub fn draw_sheet(dice: Dice) -> Html {
 
     """
 }
+
+// Returns the room for the last die's label. A digit is less than 3 mm wide.
+fn label_width(die_count: Int) -> Int { 5 + 3 * max("{die_count}".size, 3) }
 
 fn face_size(width: Width) -> Int { (width + 1) * cell }
 
