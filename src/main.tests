@@ -95,6 +95,12 @@ test "too few faces are reported, and nothing is drawn" with scenarios {
   })
 }
 
+test "a larger grid isn't suggested when there's none" with scenarios {
+  with_tool(() => {
+    expect not run_command("--grid 6 --distance 21").stderr.contains("a larger --grid")
+  })
+}
+
 test "an option that's out of range is refused" with scenarios {
   (arguments, message) = each(
     ("--grid 2", "--grid: must be from 3 to 6"),
