@@ -95,10 +95,29 @@ test "too few faces are reported, and nothing is drawn" with scenarios {
   })
 }
 
-test "a larger grid isn't suggested when there's none" with scenarios {
+test "too few faces suggests just the changes that the command would accept" with scenarios {
+  (width, spacing, faces) = each((3, 1, 37), (3, 2, 37), (4, 9, 1), (5, 15, 2), (6, 21, 1))
+  dice = each(1, 2)
   with_tool(() => {
-    expect not run_command("--grid 6 --distance 21").stderr.contains("a larger --grid")
+    design = "--grid {width} --distance {spacing} --dice {dice} --faces {faces} --throws 0"
+    shortage = run_command(design)
+    expect shortage.exit_code == 1
+    for (advice, change) in [
+      ("a smaller --distance", "--distance {spacing - 1}"),
+      ("a larger --grid", "--grid {width + 1}"),
+      ("fewer --dice", "--dice {dice - 1}"),
+    ] {
+      expect shortage.stderr.contains(advice) == is_accepted(change)
+    }
+
+    expect shortage.stderr.contains("fewer --faces")
+      == (dice == 1 and is_accepted("--faces {faces - 1}"))
   })
+}
+
+// An option that's given twice has its last value.
+fn is_accepted(option: Str) -> Bool {
+  run_command("--grid 3 --distance 1 --throws 0 {option}").exit_code != 2
 }
 
 test "an option that's out of range is refused" with scenarios {
