@@ -34,7 +34,7 @@ fn main() -> u8 {
   options = cli.read<Options>("glass-dice") catch e { return cli.report(e) }
   set = search.find_faces(options.grid, options.distance, options.dice * options.faces)
   dice = deal(set, options.dice, options.faces) catch shortage {
-    message = report.describe_shortage(shortage, options.grid)
+    message = report.describe_shortage(shortage, options.grid, options.distance, options.dice)
     return io.report(1, "glass-dice: {system.unquoted_line(message)}")
   }
 

@@ -1,6 +1,7 @@
 // Words what the search found, and how the throws were read.
 import unicode
-import ./dice { Dice, TooFewFaces, tolerance }
+import ./dice { Count, Dice, TooFewFaces, tolerance }
+import ./faces { Spacing }
 import ./grid { Width }
 import ./search
 import ./throws { Counts, Dirt, Tally }
@@ -17,11 +18,32 @@ pub fn describe_design(dice: Dice) -> Text {
     """
 }
 
-pub fn describe_shortage(shortage: TooFewFaces, width: Width) -> Text {
+pub fn describe_shortage(
+  shortage: TooFewFaces,
+  width: Width,
+  spacing: Spacing,
+  die_count: Count,
+) -> Text {
+  var remedies = List<Str>()
+  if spacing > 1 { remedies.push("a smaller --distance") }
+  if Width.of(width + 1) is not none { remedies.push("a larger --grid") }
+  if shortage.wanted > 1 {
+    remedies.push(if die_count > 1 { "fewer --dice" } else { "fewer --faces" })
+  }
+
   "too few faces: the {search.grid_count(width).with_commas()} grids of {width} by {width} yield "
     + "{shortage.found.with_commas()}, and the dice need {shortage.wanted.with_commas()}. "
-    + "Try a smaller --distance, a larger --grid or fewer --dice."
+    + "Try {one_of(remedies)}."
 }
+
+fn one_of(choices: [Str]) -> Text {
+  require not choices.is_empty()
+
+  last = choices.size - 1
+  if last == 0 { choices[0] } else { "{choices[..last].join(", ")} or {choices[last]}" }
+}
+
+expect one_of(["a"]) == "a" and one_of(["a", "b", "c"]) == "a, b or c"
 
 // Has a row for each number of wrong dots that came up.
 pub fn describe_throws(tally: Tally, dirt: Dirt, seed: u64) -> Text {

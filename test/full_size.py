@@ -87,6 +87,15 @@ def check_known(arguments, digest, exit_code=0):
     assert found == digest, (arguments, found)
 
 
+def check_shortage(width, arguments, found, wanted, advice):
+    done = run(f"--grid {width} {arguments}", exit_code=1)
+    assert done.stdout == ""
+    assert done.stderr == (
+        f"glass-dice: too few faces: the {2 ** (width * width):,} grids of {width} by {width}"
+        f" yield {found:,}, and the dice need {wanted:,}. Try {advice}.\n"
+    ), done.stderr
+
+
 # These walk lengths and face counts come from a separate program, which tried every grid.
 assert check_design(5, 8, dice=23, faces_per_die=4, throws=100_000) == "20,345,018"
 assert check_design(6, 16, dice=1, faces_per_die=9, throws=1_000_000) == "8,549,140,822"
@@ -111,15 +120,15 @@ for width, widest in {3: 2, 4: 8, 5: 11, 6: 18}.items():
 # the others and gave every throw to the reader.
 check_known("--grid 5 --distance 7 --throws 100000000", "7772ea142a1c4597")
 check_known("--grid 6 --distance 14", "b5775f96c8743a90")
-check_known("--grid 6 --distance 15", "6ff7a35d6ec4e580", exit_code=1)
+check_shortage(6, "--distance 15", 13, 30, "a smaller --distance or fewer --dice")
 check_known("--grid 6 --distance 12 --dice 30 --throws 20000000 --crumbs 10", "2e10aa4ccbe5c8cd")
 check_known("--grid 6 --distance 10 --dice 200 --throws 5000000 --crumbs 10", "bedd13fb8c3b20de")
 check_known("--grid 6 --distance 7 --dice 2000 --throws 1000000", "4a05122f49c25556")
-check_known("--grid 4 --distance 1 --dice 5000", "aac25481d2d60f6b", exit_code=1)
+check_shortage(4, "--distance 1 --dice 5000", 7860, 30_000, "a larger --grid or fewer --dice")
 check_known("--grid 6 --distance 3 --dice 4000 --throws 1000", "582d66820b44704f")
 check_known("--grid 5 --distance 5 --dice 3000", "377caecea889264f", exit_code=1)
 check_known("--grid 6 --distance 8 --dice 1000 --throws 100000 --crumbs 50 --smudges 50", "e909bd6cb17c0c53")
-check_known("--grid 6 --distance 12 --dice 1000", "c22d5bec47fbcb00", exit_code=1)
-check_known("--grid 6 --distance 17", "90c4df3dc96fa335", exit_code=1)
-check_known("--grid 6 --distance 12 --dice 1 --faces 270 --throws 1000003 --crumbs 100 --smudges 33.3 --seed 77", "7357eff5355ff960", exit_code=1)
+check_shortage(6, "--distance 12 --dice 1000", 238, 6000, "a smaller --distance or fewer --dice")
+check_shortage(6, "--distance 17", 3, 30, "a smaller --distance or fewer --dice")
+check_shortage(6, "--distance 12 --dice 1 --faces 270 --throws 1000003 --crumbs 100 --smudges 33.3 --seed 77", 238, 270, "a smaller --distance or fewer --faces")
 check_known("--grid 6 --distance 12 --dice 1 --faces 238 --throws 1000003 --crumbs 100 --smudges 33.3 --seed 77", "12f91e4310ff05b0")
