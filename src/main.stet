@@ -39,7 +39,7 @@ fn main() -> u8 {
   }
 
   if options.svg is some(file) {
-    io.save(file.path(), sheet.draw_sheet(dice).text()) catch e {
+    io.save_or_print(file.path(), add => add(sheet.draw_sheet(dice).text())) catch e {
       return io.report(3, "glass-dice: couldn't save the sheet: {e}")
     }
   }
