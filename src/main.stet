@@ -6,8 +6,8 @@ import io
 import system
 import ./dice { Count, Dice, deal }
 import ./drawing
-import ./faces { Spacing }
-import ./grid { Width }
+import ./faces { Spacing, is_keepable }
+import ./grid { Dots, Width }
 import ./report
 import ./search
 import ./sheet
@@ -32,8 +32,7 @@ Options is cli.Cli
 
 fn main() -> u8 {
   options = cli.read<Options>("glass-dice") catch e { return cli.report(e) }
-  set = search.find_faces(options.grid, options.distance, options.dice * options.faces)
-  dice = deal(set, options.dice, options.faces) catch shortage {
+  dice = design_dice(options) catch shortage {
     message = report.describe_shortage(shortage, options.grid, options.distance, options.dice)
     return io.report(1, "glass-dice: {system.unquoted_line(message)}")
   }
@@ -51,10 +50,29 @@ fn main() -> u8 {
   0
 }
 
+fn design_dice(options: Options) -> Dice {
+  claim if succeeds { search.is_greedy(result.set) }
+
+  // Nobody is told that there are too few faces while some grid could still join them.
+  claim before deal(set, die_count, faces_per_die) {
+    set.faces.size == die_count * faces_per_die or every dots: Dots {
+      not is_keepable(dots, set.faces, options.grid, options.distance)
+    }
+  }
+
+  found = search.find_faces(options.grid, options.distance, options.dice * options.faces)
+  deal(found, options.dice, options.faces)
+}
+
 fn print_results(dice: Dice, options: Options) {
   // The rules that Dice keeps are about the distance that was asked for.
   proved require dice.set.width == options.grid, dice.set.spacing == options.distance
   proved require dice.die_count == options.dice, dice.faces_per_die == options.faces
+
+  // The report is about as many throws as were asked for.
+  claim before report.describe_throws(counted, _, _) {
+    counted.size() == options.throws and counted.is_honest(options.distance)
+  }
 
   var output = report.describe_design(dice)
   drawing.draw_dice(dice, edit output, text => io.write_stdout(text))
