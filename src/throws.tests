@@ -77,6 +77,14 @@ test "so does the tally at the default distance and above" {
   }
 }
 
+test "so does the tally of a run so long that its shares don't end with a batch" {
+  set_time_limit(120s)
+  dice = deal(search.find_faces(4, 4, 2), 1, 2)
+  dirt = Dirt { crumbs: 20.0, smudges: 15.0 }
+  count = max_shares * min_share + 131
+  expect simulate_throws(dice, dirt, count, 9) == plain_tally(dice, dirt, count, 9)
+}
+
 test "a draw that's rejected as biased is drawn again" {
   seed: u64 = 0xc391_0c8d_016b_07d6
   var rng = random.stream(seed, 0)
