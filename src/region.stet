@@ -417,7 +417,6 @@ simd fn Region.check_survivors(self, set: FaceSet, sieve: Sieve, start: Size) ->
   max_candidates = 32 + set.faces.size / 4
   base = start - start % block_size
   var candidates = List<Dots>(), at = start % block_size
-  proof checking_starts(self, set, start)
   while sieve.next_survivors(at) is some((first, survivors)) and base + first < @size {
     invariant start <= base + at <= @end_of_block(start) and (base + at == start or at % 64 == 0)
 

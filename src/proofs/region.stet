@@ -140,7 +140,6 @@ proof fn blocks_are_in_order(region: Region, a: Size, b: Size) {
   claim region.is_before(region.grid(a * block_size), region.grid(b * block_size))
 
   block_has_grid(region, a * block_size)
-  block_has_grid(region, b * block_size)
   layouts_keep_order(
     region.layout,
     whole_number(region.bottom_row, a * block_size),
@@ -343,11 +342,6 @@ spec fn Region.has_checked(self, set: FaceSet, candidates: [Dots], start: Int, e
     }
 }
 
-proof fn checking_starts(region: Region, set: FaceSet, start: Number) {
-  require start < region.size
-  claim region.has_checked(set, [], start, start)
-}
-
 proof fn checking_skips(
   region: Region,
   set: FaceSet,
@@ -430,9 +424,4 @@ pub proof fn block_ends_in_region(region: Region, dots: Dots) {
   claim (block_of(dots, region.free) + region.free) >> 40 == region.bottom_row
 
   numbers_give_grids(region.layout, block_size - 1)
-  prove region.layout.dots(block_size - 1) >> 40 == 0 by { free_cells_are_above(region.layout) }
-}
-
-proof fn free_cells_are_above(layout: Layout) {
-  claim layout.dots(block_size - 1) >> 40 == 0 by bits
 }
