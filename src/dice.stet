@@ -1,16 +1,32 @@
 // Deals faces out to dice, and reads which one has landed on the glass.
 import ./faces { FaceSet, Spacing }
 import ./grid { Dots, Forms, Orientation, Width, distance }
+import ./hands { Count, Hands, Side }
 
-pub type Count = Int where it >= 1, "must be at least 1"
+pub type Dice { pub readonly set: FaceSet, pub readonly hands: Hands }
+  claim @hands.sides.size == @set.faces.size
+  claim every hand in @hands.places { hand.size >= 1 }
 
-// The faces are dealt round like cards, so that no die gets all of the sparse early ones.
-pub type Dice {
-  pub readonly set: FaceSet,
-  pub readonly die_count: Count,
-  pub readonly faces_per_die: Count,
+// The dice that are to be designed.
+pub type Order = alike(die_count: Count, faces_per_die: Count) | listed(sizes: List<Count>)
+
+pub fn Order.face_count(self) -> Int {
+  match self {
+    :alike(die_count, faces_per_die) => die_count * faces_per_die
+    :listed(sizes) => sizes.sum()
+  }
 }
-  claim @set.faces.size == @die_count * @faces_per_die
+
+// Lists each die's number of faces. An order may be far too large for that until its faces are
+// found.
+pub fn Order.sizes(self) -> List<Count> {
+  claim result.sum() == @face_count()
+
+  match self {
+    :alike(die_count, faces_per_die) => List.filled(die_count, faces_per_die)
+    :listed(sizes) => sizes
+  }
+}
 
 // Which face of which die is against the glass, and how it lies. Dice and faces count from 0.
 pub data Landing { die: Size, face: Size, orientation: Orientation }
@@ -18,20 +34,31 @@ pub data Landing { die: Size, face: Size, orientation: Orientation }
 pub data TooFewFaces { found: Size, wanted: Int }
 
 // Fails unless there's a face for every side of every die.
-pub fn deal(take set: FaceSet, die_count: Count, faces_per_die: Count) -> Dice {
-  require set.faces.size <= die_count * faces_per_die
-  claim fails == (set.faces.size < die_count * faces_per_die)
-  claim if succeeds {
-    result.set == set and result.die_count == die_count and result.faces_per_die == faces_per_die
-  }
+pub fn deal(take set: FaceSet, order: Order) -> Dice {
+  require set.faces.size <= order.face_count()
+  claim fails == (set.faces.size < order.face_count())
+  claim if succeeds { result.set == set and result.sizes() == order.sizes() }
 
-  wanted = die_count * faces_per_die
+  wanted = order.face_count()
   if set.faces.size < wanted { fail TooFewFaces { found: set.faces.size, wanted } }
-  Dice { set, die_count, faces_per_die }
+  var hands = Hands.new()
+  hands.deal(order.sizes())
+  Dice { set, hands }
 }
 
+pub inline fn Dice.die_count(self) -> Size { @hands.places.size }
+
+pub inline fn Dice.size_of(self, die: Size) -> Size {
+  require die < @die_count()
+
+  @hands.places[die].size
+}
+
+// Lists each die's number of faces.
+pub fn Dice.sizes(self) -> List<Size> { @hands.places.map(hand => hand.size) }
+
 pub fn Dice.has(self, landing: Landing) -> Bool {
-  landing.die < @die_count and landing.face < @faces_per_die
+  landing.die < @die_count() and landing.face < @size_of(landing.die)
 }
 
 // Returns the dots that the table would see through clean glass.
@@ -45,9 +72,18 @@ pub fn Dice.dots(self, landing: Landing) -> Dots {
 pub inline fn Dice.place(self, landing: Landing) -> Int {
   require @has(landing)
   claim 0 <= result < @set.faces.size
-  claim result % @die_count == landing.die and result / @die_count == landing.face
+  claim @hands.sides[result] == Side { die: landing.die, face: landing.face }
 
-  landing.face * @die_count + landing.die
+  @hands.places[landing.die][landing.face]
+}
+
+// Returns the landing of the face that's at this place in the set.
+pub fn Dice.landing(self, place: Size, orientation: Orientation) -> Landing {
+  require place < @set.faces.size
+  claim @has(result) and @place(result) == place and result.orientation == orientation
+
+  side = @hands.sides[place]
+  Landing { die: side.die, face: side.face, orientation }
 }
 
 // Returns the landing that's less than half the spacing from what was seen, or refuses.
@@ -69,8 +105,7 @@ pub fn Dice.read(self, seen: Dots) -> Landing? {
   }
 
   (index, orientation) = try find_form(@set.faces, seen, tolerance(@set.spacing))
-  found = Landing { die: index % @die_count, face: index / @die_count, orientation }
-  prove @has(found) and @place(found) == index
+  found = @landing(index, orientation)
 
   // Two landings can't both be this close.
   prove every other: Landing {

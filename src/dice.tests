@@ -2,7 +2,8 @@ import ./plain
 import ./search
 
 fn dice_for(width: Width, spacing: Spacing, die_count: Count, faces_per_die: Count) -> Dice {
-  deal(search.find_faces(width, spacing, die_count * faces_per_die), die_count, faces_per_die)
+  order = Order.alike(die_count, faces_per_die)
+  deal(search.find_faces(width, spacing, order.face_count()), order)
 }
 
 test "faces are dealt round the dice in turn" {

@@ -13,12 +13,12 @@ pub fn draw_dice<E>(dice: Dice, edit out: Text, flush: fn(Str) fails E) {
   width = dice.set.width
   rows = List.filled_by(1 << width, pattern => draw_row(u64(pattern), width))
   var faces = List<Dots>()
-  for die in 0..dice.die_count {
+  for die in 0..dice.die_count() {
     out.add("\nDie {die + 1}\n")
-    for first in 0..dice.faces_per_die by faces_per_line {
+    for first in 0..dice.size_of(die) by faces_per_line {
       if first > 0 { out.add("\n") }
       faces.clear()
-      for face in first..min(first + faces_per_line, dice.faces_per_die) {
+      for face in first..min(first + faces_per_line, dice.size_of(die)) {
         faces.push(dice.dots(Landing { die, face, orientation: 0 }))
       }
 

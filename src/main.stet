@@ -4,10 +4,11 @@
 import cli
 import io
 import system
-import ./dice { Count, Dice, deal }
+import ./dice { Dice, deal }
 import ./drawing
 import ./faces { Spacing, is_keepable }
 import ./grid { Dots, Width }
+import ./hands { Count }
 import ./report
 import ./search
 import ./sheet
@@ -54,20 +55,20 @@ fn design_dice(options: Options) -> Dice {
   claim if succeeds { search.is_greedy(result.set) }
 
   // Nobody is told that there are too few faces while some grid could still join them.
-  claim before deal(set, die_count, faces_per_die) {
-    set.faces.size == die_count * faces_per_die or every dots: Dots {
+  claim before deal(set, order) {
+    set.faces.size == order.face_count() or every dots: Dots {
       not is_keepable(dots, set.faces, options.grid, options.distance)
     }
   }
 
   found = search.find_faces(options.grid, options.distance, options.dice * options.faces)
-  deal(found, options.dice, options.faces)
+  deal(found, :alike(options.dice, options.faces))
 }
 
 fn print_results(dice: Dice, options: Options) {
   // The rules that Dice keeps are about the distance that was asked for.
   proved require dice.set.width == options.grid, dice.set.spacing == options.distance
-  proved require dice.die_count == options.dice, dice.faces_per_die == options.faces
+  proved require dice.sizes() == List.filled(options.dice, options.faces)
 
   // The report is about as many throws as were asked for.
   claim before report.describe_throws(counted, _, _) {

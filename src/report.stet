@@ -1,8 +1,9 @@
 // Words what the search found, and how the throws were read.
 import unicode
-import ./dice { Count, Dice, TooFewFaces, tolerance }
+import ./dice { Dice, TooFewFaces, tolerance }
 import ./faces { Spacing }
 import ./grid { Width }
+import ./hands { Count }
 import ./search
 import ./throws { Counts, Dirt, Tally }
 
@@ -10,13 +11,25 @@ pub fn describe_design(dice: Dice) -> Text {
   set = dice.set
   walked = search.grids_up_to(set.faces[set.faces.size - 1][0], set.width)
   """
-    {counted(dice.die_count, "die", "dice")} of {counted(dice.faces_per_die, "face", "faces")}, on a grid of {set.width} by {set.width}.
+    {describe_sizes(dice.sizes())}, on a grid of {set.width} by {set.width}.
     Walked {walked.with_commas()} of {search.grid_count(set.width).with_commas()} grids to find them.
     Faces differ in at least {counted(set.spacing, "place", "places")}, however they're turned or mirrored.
     A reading with at most {counted(tolerance(set.spacing), "wrong dot", "wrong dots")} is always right.
 
     """
 }
+
+fn describe_sizes(sizes: [Size]) -> Text {
+  dice = counted(sizes.size, "die", "dice")
+  if sizes.all(size => size == sizes[0]) {
+    "{dice} of {counted(sizes[0], "face", "faces")}"
+  } else {
+    "{dice} with {counted(sizes.sum(), "face", "faces")} in all"
+  }
+}
+
+expect describe_sizes([1]) == "1 die of 1 face" and describe_sizes([6, 6]) == "2 dice of 6 faces"
+expect describe_sizes([3, 2, 4]) == "3 dice with 9 faces in all"
 
 pub fn describe_shortage(
   shortage: TooFewFaces,

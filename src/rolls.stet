@@ -2,6 +2,7 @@
 import cpu/simd512
 import ./dice { Dice }
 import ./grid { Dots, Forms, Width, fits }
+import ./hands { Hands }
 import ./streams { Row, Streams, lanes }
 
 pub const batch_size = 512
@@ -92,13 +93,12 @@ pub fn Batch.roll(
     every throw in 0..count { @is_throw_of(dice, throw) }
   }
 
-  die_count = u32.of(dice.die_count) else return false
-  faces_per_die = u32.of(dice.faces_per_die) else return false
+  if u32.of(dice.set.faces.size) is none { return false }
   rows = count.ceil_div(lanes)
 
   // Each stage has its own loop, so that several rows' multiplications and loads overlap.
   @start_streams(rows, seed, first)
-  if not @land(rows, dice.set.faces, die_count, faces_per_die) { return false }
+  if not @land(rows, dice.set.faces, dice.hands) { return false }
   @get_dirty(rows, grid.all_cells(dice.set.width), crumbs, smudges)
   @redo_stragglers(grid.all_cells(dice.set.width), crumbs, smudges)
   prove every throw in 0..count { @is_throw_of(dice, throw) } by {
@@ -119,23 +119,29 @@ simd fn Batch.start_streams(edit self, rows: RowCount, seed: u64, first: Int) {
   for row in 0..rows { @streams[row] = Streams.new(seed, first + row * lanes) }
 }
 
-simd fn Batch.land(
-  edit self,
-  rows: RowCount,
-  faces: [Forms],
-  die_count: u32,
-  faces_per_die: u32,
-) -> Bool {
+simd fn Batch.land(edit self, rows: RowCount, faces: [Forms], hands: Hands) -> Bool {
   claim every row in 0..rows { are_forms(@clean[row], faces, @faces[row]) }
 
   simd512.enable()
+  (places, die_count) = (hands.places, u32(hands.places.size))
+  first_size = u32(places[0].size)
   var margin: Row = [1; lanes], turns = [[u64(0); lanes]; batch_rows]
   for row in 0..rows {
     var streams = copy @streams[row]
-    die = streams.below(die_count, edit margin)
-    var face = streams.below(faces_per_die, edit margin)
-    for k in 0..lanes { face[k] = (face[k] >> 32) * u64(die_count) + (die[k] >> 32) }
-    @faces[row] = face
+    die = streams.below([die_count; lanes], edit margin)
+    if hands.is_regular {
+      var face = streams.below([first_size; lanes], edit margin)
+      for k in 0..lanes { face[k] = (face[k] >> 32) * u64(die_count) + (die[k] >> 32) }
+      @faces[row] = face
+    } else {
+      var sizes = [u32(0); lanes]
+      for k in 0..lanes { sizes[k] = u32(places[Int(die[k] >> 32)].size) }
+      face = streams.below(sizes, edit margin)
+      for k in 0..lanes {
+        @faces[row][k] = u64(places[Int(die[k] >> 32)][Int(face[k] >> 32)])
+      }
+    }
+
     turns[row] = streams.next()
     @streams[row] = streams
   }

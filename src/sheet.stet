@@ -11,21 +11,21 @@ const margin = 6
 
 pub fn draw_sheet(dice: Dice) -> Html {
   pitch = face_size(dice.set.width) + margin
-  left = margin + label_width(dice.die_count)
+  left = margin + label_width(dice.die_count())
   var parts = List<Html>()
-  for die in 0..dice.die_count {
+  for die in 0..dice.die_count() {
     y = margin + die * pitch
     parts.push(
       "<text x='{margin}' y='{y + face_size(dice.set.width) / 2 + 1}'>Die {die + 1}</text>\n"
     )
-    for face in 0..dice.faces_per_die {
+    for face in 0..dice.size_of(die) {
       dots = dice.dots(Landing { die, face, orientation: 0 })
       parts.push(draw_face(dots, dice.set.width, face + 1, left + face * pitch, y))
     }
   }
 
-  across = left + dice.faces_per_die * pitch
-  down = margin + dice.die_count * pitch
+  across = left + (dice.sizes().max() else 0) * pitch
+  down = margin + dice.die_count() * pitch
   """
     <svg xmlns="http://www.w3.org/2000/svg" width="{across}mm" height="{down}mm" viewBox="0 0 {across} {down}" font-family="sans-serif" font-size="3.5">
     <rect width="{across}" height="{down}" fill="white"/>

@@ -64,13 +64,14 @@ pub inline fn Streams.next_where(edit self, wanted: Row) -> Row {
   drawn
 }
 
-// Draws as `Rng.below` does, and returns each number in the top half of its lane. It never rejects
-// a draw as biased, but sets a lane of `margin` to 0 if `Rng.below` might have, which happens about
-// once in four billion draws.
-pub inline fn Streams.below(edit self, limit: u32, edit margin: Row) -> Row {
+// Draws as `Rng.below` does with each lane's limit, and returns each number in the top half of its
+// lane. It never rejects a draw as biased, but sets a lane of `margin` to 0 if `Rng.below` might
+// have, which happens about once in four billion draws.
+pub inline fn Streams.below(edit self, limits: [u32; lanes], edit margin: Row) -> Row {
   var drawn = @next()
   for k in 0..lanes {
-    drawn[k] = (drawn[k] >> 32) * u64(limit) + (((drawn[k] & 0xffff_ffff) * u64(limit)) >> 32)
+    limit = u64(limits[k])
+    drawn[k] = (drawn[k] >> 32) * limit + (((drawn[k] & 0xffff_ffff) * limit) >> 32)
     margin[k] = min(margin[k], drawn[k] & 0xffff_ffff)
   }
 

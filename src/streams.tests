@@ -1,9 +1,10 @@
+import arrays
 import random
 
 test "each lane draws what the library's stream does" (
   seed: u64,
   first: Size,
-  limit: u32,
+  limits: [u32; lanes],
   pauses: List<u8>,
 ) {
   var streams = Streams.new(seed, first), margin: Row = [1; lanes]
@@ -16,10 +17,10 @@ test "each lane draws what the library's stream does" (
     }
   }
 
-  below = streams.below(max(limit, 1), edit margin)
+  below = streams.below(arrays.map(limits, limit => max(limit, 1)), edit margin)
   for k in 0..lanes {
     if margin[k] != 0 {
-      expect Int(below[k] >> 32) == expected[k].below(max(limit, 1))
+      expect Int(below[k] >> 32) == expected[k].below(max(limits[k], 1))
     }
   }
 }

@@ -215,9 +215,10 @@ fn throw_once(dice: Dice, dirt: Dirt, seed: u64, index: Int) -> Throw {
   claim if 2 * result.wrong_dots() < dice.set.spacing { result.outcome() == :right }
 
   var rng = random.stream(seed, index)
+  die = rng.below(dice.die_count())
   landing = Landing {
-    die: rng.below(dice.die_count),
-    face: rng.below(dice.faces_per_die),
+    die,
+    face: rng.below(dice.size_of(die)),
     orientation: rng.below(orientation_count),
   }
 

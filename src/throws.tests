@@ -1,8 +1,9 @@
-import ./dice { deal }
+import ./dice { Order, deal }
+import ./hands { Count }
 import ./plain
 import ./search
 
-fn small_dice() -> Dice { deal(search.find_faces(4, 4, 12), 3, 4) }
+fn small_dice() -> Dice { deal(search.find_faces(4, 4, 12), :alike(3, 4)) }
 
 // Whether a count is within five standard deviations of what its chance predicts.
 fn is_likely(count: Int, tries: Int, chance: F64) -> Bool {
@@ -52,13 +53,20 @@ test "so does the tally for any dice, dirt and seed" (
   seed: u64,
 ) {
   set = search.find_faces(if is_wide { 6 } else { 5 }, spacing, die_count * faces_per_die)
-  dice = deal(set, die_count, faces_per_die)
+  dice = deal(set, :alike(die_count, faces_per_die))
   dirt = Dirt { crumbs: F64(crumbs) / 10.0, smudges: F64(smudges) / 10.0 }
   expect simulate_throws(dice, dirt, 300, seed) == plain_tally(dice, dirt, 300, seed)
 }
 
+test "so does the tally for dice of different sizes" (first: Few, others: [Few; 3], seed: u64) {
+  order = Order.listed([first, 20, others[0], others[1], others[2]])
+  dice = deal(search.find_faces(5, 5, order.face_count()), order)
+  dirt = Dirt { crumbs: 15.0, smudges: 15.0 }
+  expect simulate_throws(dice, dirt, 300, seed) == plain_tally(dice, dirt, 300, seed)
+}
+
 test "so does the tally for enough dice to need the index" {
-  dice = deal(search.find_faces(5, each(5, 6), 90), 15, 6)
+  dice = deal(search.find_faces(5, each(5, 6), 90), :alike(15, 6))
   dirt = Dirt { crumbs: 15.0, smudges: 15.0 }
   expect simulate_throws(dice, dirt, 2000, 1) == plain_tally(dice, dirt, 2000, 1)
 }
@@ -68,7 +76,7 @@ test "so does the tally at the default distance and above" {
   set_time_limit(120s)
   (width, spacing, die_count) =
     each((5, 7, 5), (5, 7, 15), (5, 8, 5), (6, 9, 17), (6, 10, 17), (6, 13, 1))
-  dice = deal(search.find_faces(width, spacing, die_count * 6), die_count, 6)
+  dice = deal(search.find_faces(width, spacing, die_count * 6), :alike(die_count, 6))
   for percent in [4.0, 25.0] {
     dirt = Dirt { crumbs: percent, smudges: percent }
     tally = simulate_throws(dice, dirt, 3000, 1)
@@ -79,7 +87,7 @@ test "so does the tally at the default distance and above" {
 
 test "so does the tally of a run so long that its shares don't end with a batch" {
   set_time_limit(120s)
-  dice = deal(search.find_faces(4, 4, 2), 1, 2)
+  dice = deal(search.find_faces(4, 4, 2), :alike(1, 2))
   dirt = Dirt { crumbs: 20.0, smudges: 15.0 }
   count = max_shares * min_share + 131
   expect simulate_throws(dice, dirt, count, 9) == plain_tally(dice, dirt, count, 9)
@@ -127,4 +135,17 @@ test "every die, face and orientation comes up about as often" {
   }
 
   expect landings.size == 96 and landings.all((_, count) => is_likely(count, 20_000, 1.0 / 96.0))
+}
+
+test "a small die comes up as often as a large one" {
+  sizes: List<Count> = [1, 20, 4]
+  dice = deal(search.find_faces(4, 4, 25), :listed(sizes))
+  var sides = Map<(Int, Int), Int>()
+  for index in 0..20_000 {
+    landing = throw_once(dice, Dirt { crumbs: 0.0, smudges: 0.0 }, 1, index).landing
+    sides.increment((landing.die, landing.face))
+  }
+
+  expect sides.size == 25
+  for (die, _), count in sides { expect is_likely(count, 20_000, 1.0 / F64(3 * sizes[die])) }
 }

@@ -11,7 +11,7 @@ spec fn throw_in(batch: Batch, dice: Dice, k: Size) -> Throw {
 
   (place, clean, seen) = (Int(batch.face(k)), batch.clean_dots(k), batch.seen(k))
   orientation = dice.set.faces[place].find_where(form => form == clean) else 0
-  landing = Landing { die: place % dice.die_count, face: place / dice.die_count, orientation }
+  landing = dice.landing(place, orientation)
   Throw { landing, clean, seen, reading: dice.read(seen) }
 }
 
