@@ -1,7 +1,8 @@
 // Deals faces out to dice, and reads which one has landed on the glass.
-import ./faces { FaceSet, Spacing }
+import ./faces { FaceSet, Spacing, is_keepable }
 import ./grid { Dots, Forms, Orientation, Width, distance }
 import ./hands { Count, Hands, Side }
+import ./search
 
 pub type Dice { pub readonly set: FaceSet, pub readonly hands: Hands }
   claim @hands.sides.size == @set.faces.size
@@ -31,19 +32,49 @@ pub fn Order.sizes(self) -> List<Count> {
 // Which face of which die is against the glass, and how it lies. Dice and faces count from 0.
 pub data Landing { die: Size, face: Size, orientation: Orientation }
 
+// Both count only new faces.
 pub data TooFewFaces { found: Size, wanted: Int }
 
-// Fails unless there's a face for every side of every die.
-pub fn deal(take set: FaceSet, order: Order) -> Dice {
-  require set.faces.size <= order.face_count()
-  claim fails == (set.faces.size < order.face_count())
-  claim if succeeds { result.set == set and result.sizes() == order.sizes() }
+// It has no dice until some are added.
+pub fn Dice.new(width: Width, spacing: Spacing) -> Dice {
+  Dice { set: FaceSet.new(width, spacing), hands: Hands.new() }
+}
 
-  wanted = order.face_count()
-  if set.faces.size < wanted { fail TooFewFaces { found: set.faces.size, wanted } }
-  var hands = Hands.new()
+// Returns these dice, followed by newly designed ones.
+pub fn Dice.with_more(take self, order: Order) -> Dice {
+  claim if succeeds {
+    result.keeps(self) and result.sizes() == @sizes() + order.sizes()
+  }
+
+  claim if succeeds { search.is_greedy(result.set, @set.faces.size) }
+
+  // Nobody is told that there are too few faces while some grid could still join them.
+  claim if fails TooFewFaces { found, wanted } {
+    wanted == order.face_count() and found < wanted and any all: FaceSet {
+      all.extends(@set)
+        and search.is_greedy(all, @set.faces.size)
+        and all.faces.size == @set.faces.size + found
+        and every dots: Dots { not is_keepable(dots, all.faces, all.width, all.spacing) }
+    }
+  }
+
+  (had, wanted) = (@set.faces.size, order.face_count())
+  var hands = take @hands
+  set = search.find_more(take @set, wanted)
+  found = set.faces.size - had
+  if found < wanted { fail TooFewFaces { found, wanted } }
   hands.deal(order.sizes())
   Dice { set, hands }
+}
+
+// Whether each earlier die has its number, and its faces in the same order and the same way up.
+pub spec fn Dice.keeps(self, earlier: Dice) -> Bool {
+  @set.width == earlier.set.width
+    and @set.spacing == earlier.set.spacing
+    and earlier.sizes().is_prefix_of(@sizes())
+    and every landing: Landing {
+      if earlier.has(landing) { @has(landing) and @dots(landing) == earlier.dots(landing) }
+    }
 }
 
 pub inline fn Dice.die_count(self) -> Size { @hands.places.size }

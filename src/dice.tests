@@ -1,9 +1,7 @@
 import ./plain
-import ./search
 
 fn dice_for(width: Width, spacing: Spacing, die_count: Count, faces_per_die: Count) -> Dice {
-  order = Order.alike(die_count, faces_per_die)
-  deal(search.find_faces(width, spacing, order.face_count()), order)
+  Dice.new(width, spacing).with_more(:alike(die_count, faces_per_die))
 }
 
 test "faces are dealt round the dice in turn" {
@@ -19,6 +17,23 @@ test "faces are dealt round the dice in turn" {
 test "one face too few is refused" {
   expect dice_for(4, 6, 4, 2).set.faces.size == 8
   expect dice_for(4, 6, 3, 3) fails TooFewFaces { found: 8, wanted: 9 }
+}
+
+test "a shortage counts only new faces" {
+  expect dice_for(4, 6, 1, 5).with_more(:listed([1, 2])).set.faces.size == 8
+  expect dice_for(4, 6, 1, 5).with_more(:listed([2, 2])) fails TooFewFaces { found: 3, wanted: 4 }
+  expect dice_for(4, 6, 1, 5).with_more(:listed([Int.max_value()])) fails TooFewFaces {
+    found: 3,
+    wanted: Int.max_value(),
+  }
+}
+
+test "a sixth die and a twenty-sided one leave the first five as they were" {
+  five = dice_for(5, 7, 5, 6)
+  seven = five.with_more(:listed([6, 20]))
+  expect seven.sizes() == [6, 6, 6, 6, 6, 6, 20]
+  landing = Landing { die: each(0..5), face: each(0..6), orientation: 0 }
+  expect seven.dots(landing) == five.dots(landing)
 }
 
 test "every possible reading of 4 by 4 is read as the plain version reads it" {

@@ -1,8 +1,5 @@
-import ./dice { deal }
-import ./search
-
 test "a long drawing comes in pieces, and has each face once" {
-  dice = deal(search.find_faces(6, 1, 700), :alike(1, 700))
+  dice = Dice.new(6, 1).with_more(:alike(1, 700))
   var rest = "", pieces = List<Text>()
   draw_dice(dice, edit rest, piece => pieces.push(piece))
   expect pieces.size == 1

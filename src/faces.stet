@@ -39,17 +39,21 @@ spec fn are_apart(a: Forms, b: Forms, spacing: Int) -> Bool {
   }
 }
 
-// It starts with room for `expected` faces, and grows if it needs more.
-pub fn FaceSet.new(width: Width, spacing: Spacing, expected: u16 = 0) -> FaceSet {
-  var faces = List<Forms>()
-  faces.reserve_exact(expected)
+pub fn FaceSet.new(width: Width, spacing: Spacing) -> FaceSet {
   index: Index = if spacing - 1 <= adjacent.max_radius {
     :adjacent(adjacent.Index.new(width))
   } else {
     :nearby(nearby.Index.new(width))
   }
 
-  FaceSet { width, spacing, faces, index }
+  FaceSet { width, spacing, faces: [], index }
+}
+
+// Makes room for this many more faces. It still grows if it needs more.
+pub fn FaceSet.reserve(edit self, expected: u16) {
+  claim @width == old @width and @spacing == old @spacing and @faces == old @faces
+
+  @faces.reserve_exact(expected)
 }
 
 // Keeps the candidate if it's far enough from its own other forms, and from every form in the set.
@@ -82,6 +86,11 @@ pub fn FaceSet.offer(edit self, candidate: Dots, cleared: Size = 0) -> Bool {
   }
 
   true
+}
+
+// Whether it has the faces of an earlier set, in the same places and the same way up.
+pub spec fn FaceSet.extends(self, before: FaceSet) -> Bool {
+  @width == before.width and @spacing == before.spacing and before.faces.is_prefix_of(@faces)
 }
 
 // Whether a grid is far enough from every form in the set.

@@ -4,13 +4,12 @@
 import cli
 import io
 import system
-import ./dice { Dice, deal }
+import ./dice { Dice, Order }
 import ./drawing
-import ./faces { Spacing, is_keepable }
-import ./grid { Dots, Width }
+import ./faces { Spacing }
+import ./grid { Width }
 import ./hands { Count }
 import ./report
-import ./search
 import ./sheet
 import ./throws { Dirt, Percent, simulate_throws }
 
@@ -33,7 +32,8 @@ Options is cli.Cli
 
 fn main() -> u8 {
   options = cli.read<Options>("glass-dice") catch e { return cli.report(e) }
-  dice = design_dice(options) catch shortage {
+  order = Order.alike(options.dice, options.faces)
+  dice = Dice.new(options.grid, options.distance).with_more(order) catch shortage {
     message = report.describe_shortage(shortage, options.grid, options.distance, options.dice)
     return io.report(1, "glass-dice: {system.unquoted_line(message)}")
   }
@@ -49,20 +49,6 @@ fn main() -> u8 {
   }
 
   0
-}
-
-fn design_dice(options: Options) -> Dice {
-  claim if succeeds { search.is_greedy(result.set) }
-
-  // Nobody is told that there are too few faces while some grid could still join them.
-  claim before deal(set, order) {
-    set.faces.size == order.face_count() or every dots: Dots {
-      not is_keepable(dots, set.faces, options.grid, options.distance)
-    }
-  }
-
-  found = search.find_faces(options.grid, options.distance, options.dice * options.faces)
-  deal(found, :alike(options.dice, options.faces))
 }
 
 fn print_results(dice: Dice, options: Options) {

@@ -63,9 +63,10 @@ pub fn is_keepable(dots: u64, kept: [u64], width: Int, spacing: Int) -> Bool {
     and forms(dots, width)[1..].all(form => differences(dots, form, width) >= spacing)
 }
 
-// Tries every grid in order until it has enough. Returns the faces, and how many grids it tried.
-pub fn walk(width: Int, spacing: Int, wanted: Int) -> (List<u64>, Int) {
-  var faces = List<u64>(), kept = List<u64>(), tried = 0
+// Tries every grid in order until it has enough. Returns the new faces, and how many grids it
+// tried.
+pub fn walk(width: Int, spacing: Int, wanted: Int, given: [u64] = []) -> (List<u64>, Int) {
+  var faces = List<u64>(), kept = given.flat_map(dots => forms(dots, width)), tried = 0
   while faces.size < wanted and tried < 1 << (width * width) {
     dots = numbered(u64(tried), width)
     tried += 1

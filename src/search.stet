@@ -18,29 +18,40 @@ const usual_candidates = 80
 const max_blocks_ahead = 512
 type BlockCount = Int where 1 <= it <= max_blocks_ahead
 
-// Whether each face is the first grid that could be kept beside the faces before it. A grid that's
-// been turned away can never be kept later, so these are the faces that a walk in order keeps.
-pub spec fn is_greedy(set: FaceSet) -> Bool {
-  every i in 0..set.faces.size {
+// Whether each face from `first` on is the first grid that could be kept beside the faces before
+// it. A grid that's been turned away can never be kept later, so these are the faces that a walk in
+// order keeps.
+pub spec fn is_greedy(set: FaceSet, first: Size) -> Bool {
+  every i in first..set.faces.size {
     every dots: Dots {
       if is_keepable(dots, set.faces[..i], set.width, set.spacing) { dots >= set.faces[i][0] }
     }
   }
 }
 
-// Returns the first `wanted` faces, or all that the walk yields if that's fewer.
-pub fn find_faces(width: Width, spacing: Spacing, wanted: Int) -> FaceSet {
-  require wanted >= 1
-  claim result.width == width, result.spacing == spacing
-  claim result.faces.size <= wanted and is_greedy(result)
+// Returns the given faces and the first `count` that fit beside them, or all that the walk yields
+// if that's fewer. The given ones may be any grids, so the walk always starts from the first.
+pub fn find_more(take given: FaceSet, count: Int) -> FaceSet {
+  require count >= 0
+  claim result.extends(given)
+  claim result.faces.size <= given.faces.size + count and is_greedy(result, given.faces.size)
 
   // It only comes back with too few faces if there's no grid at all that could join them.
-  claim if result.faces.size < wanted {
-    every dots: Dots { not is_keepable(dots, result.faces, width, spacing) }
+  claim if result.faces.size < given.faces.size + count {
+    every dots: Dots {
+      not is_keepable(dots, result.faces, given.width, given.spacing)
+    }
   }
 
+  if count == 0 { return given }
+  (width, spacing) = (given.width, given.spacing)
+
+  // No list is as long as the largest Int, so a walk for that many is a walk for any more.
+  wanted = count.saturating_add(given.faces.size)
+
   // A list that grows leaves its old copies behind, while room that's never used takes no memory.
-  var set = FaceSet.new(width, spacing, u16.of(wanted) else u16.max_value())
+  var set = given
+  set.reserve(u16.of(count) else u16.max_value())
   var ahead: BlockCount = 1
   if spacing > widest_spacing(width) {
     prove every dots: Dots { not is_keepable(dots, set.faces, width, spacing) } by {
@@ -61,7 +72,7 @@ pub fn find_faces(width: Width, spacing: Spacing, wanted: Int) -> FaceSet {
 
 // Walks through one region, `ahead` blocks at a time, or until the set has enough faces.
 fn keep_from_region(edit set: FaceSet, bottom_row: Int, wanted: Int, edit ahead: BlockCount) {
-  proved require set.faces.size < wanted, is_greedy(set), wants_none_before(set, bottom_row << 40)
+  proved require set.faces.size < wanted, wants_none_before(set, bottom_row << 40)
   claim grew_from(set, old set, wanted)
   claim set.faces.size == wanted or wants_none_before(set, (bottom_row + 1) << 40)
 
@@ -91,7 +102,7 @@ fn keep_from_region(edit set: FaceSet, bottom_row: Int, wanted: Int, edit ahead:
 // Walks from each of these grids to the end of its block, or until the set has enough faces.
 // Returns how many grids it offered.
 fn keep_from_blocks(edit set: FaceSet, edit region: Region, starts: [Dots], wanted: Int) -> Int {
-  proved require set.faces.size < wanted, is_greedy(set), region.is_for(set), starts.size > 0
+  proved require set.faces.size < wanted, region.is_for(set), starts.size > 0
   spec end = starts[starts.size - 1] + (old region).free + 1
   proved require are_next(set, region, starts, end)
   claim grew_from(set, old set, wanted) and region.is_like(old region)
@@ -152,7 +163,7 @@ fn split(found: [Sifted], free: ProofOnly<Dots>, edit unfinished: List<Dots>) ->
 
 // Offers grids that are clear of the set as it is now, until it has enough faces.
 fn offer_in_turn(edit set: FaceSet, ready: [Dots], wanted: Int) {
-  proved require set.faces.size < wanted, is_greedy(set), every dots in ready { set.is_clear(dots) }
+  proved require set.faces.size < wanted, every dots in ready { set.is_clear(dots) }
   proved require ready.is_sorted(), come_first(set, ready)
   claim grew_from(set, old set, wanted)
   claim set.faces.size == wanted or every dots in ready { not set.wants(dots) }
@@ -165,7 +176,7 @@ fn offer_in_turn(edit set: FaceSet, ready: [Dots], wanted: Int) {
     proof growing_wants_less(set, old set)
     spec before = set
     is_kept = set.offer(dots, cleared)
-    proof offering_keeps_order(set, before, dots, is_kept)
+    proof offering_keeps_order(set, before, dots, is_kept, cleared)
     if set.faces.size == wanted { return }
   }
 }

@@ -1,5 +1,9 @@
 import ./plain
 
+fn find_faces(width: Width, spacing: Spacing, wanted: Int) -> FaceSet {
+  find_more(FaceSet.new(width, spacing), wanted)
+}
+
 fn expect_plain_walk(width: Width, spacing: Spacing, wanted: Int) {
   (expected, tried) = plain.walk(width, spacing, wanted)
   found = find_faces(width, spacing, wanted).faces.map(face => face[0])
@@ -45,4 +49,24 @@ test "the whole walk of 5 by 5 finds the known faces" {
 
 test "a spacing that no grid could meet yields nothing" {
   expect find_faces(6, each(21, 37, Int.max_value()), 1).faces.is_empty()
+}
+
+type EasySpacing = Int where 1 <= it <= 5
+
+test "a walk beside any given faces matches the plain one" (
+  numbers: List<u64>,
+  width: Width,
+  spacing: EasySpacing,
+) {
+  set_time_limit(120s)
+  var given = FaceSet.new(width, spacing)
+  for number in numbers.first_items(6) {
+    // Faces with few dots are in the walk's way, and any of their forms may be the upright one.
+    dots = plain.numbered((number *% 0x9e37_79b9_7f4a_7c15) >> 54, width)
+    _ = given.offer(plain.forms(dots, width)[Int(number % 8)])
+  }
+
+  upright = given.faces.map(face => face[0])
+  (expected, _) = plain.walk(width, spacing, 3, upright)
+  expect find_more(given, 3).faces.map(face => face[0]) == upright + expected
 }

@@ -1,6 +1,3 @@
-import ./dice { deal }
-import ./search
-
 // Returns the number that follows the first `before` in some markup.
 fn number_after(text: Str, before: Str) -> F64 {
   leading_number(text.cut_text(before).1 else panic("it has no such part"))
@@ -19,7 +16,7 @@ const digit_width = 0.64
 test "no label reaches into a face, and no face is off the sheet, however many dice there are" {
   set_time_limit(120s)
   die_count = each(1, 9, 10, 99, 100, 999, 1000, 9999, 10_000)
-  sheet = draw_sheet(deal(search.find_faces(5, 1, 2 * die_count), :alike(die_count, 2))).text()
+  sheet = draw_sheet(Dice.new(5, 1).with_more(:alike(die_count, 2))).text()
   font_size = number_after(sheet, `font-size="`)
   across = number_after(sheet, `viewBox="0 0 `)
   rows = sheet.split_text("<text x='").list()[1..]
@@ -38,7 +35,7 @@ test "no label reaches into a face, and no face is off the sheet, however many d
 }
 
 test "each die's row has its own faces, and the sheet is as wide as the longest" {
-  sheet = draw_sheet(deal(search.find_faces(4, 4, 9), :listed([2, 4, 3]))).text()
+  sheet = draw_sheet(Dice.new(4, 4).with_more(:listed([2, 4, 3]))).text()
   expect sheet.split_text("Die ").list()[1..].map(row => row.count("<g ")) == [2, 4, 3]
   expect number_after(sheet, `viewBox="0 0 `) == 20.0 + 4.0 * 26.0
 }

@@ -1,9 +1,8 @@
-import ./dice { Order, deal }
+import ./dice { Order }
 import ./hands { Count }
 import ./plain
-import ./search
 
-fn small_dice() -> Dice { deal(search.find_faces(4, 4, 12), :alike(3, 4)) }
+fn small_dice() -> Dice { Dice.new(4, 4).with_more(:alike(3, 4)) }
 
 // Whether a count is within five standard deviations of what its chance predicts.
 fn is_likely(count: Int, tries: Int, chance: F64) -> Bool {
@@ -52,21 +51,20 @@ test "so does the tally for any dice, dirt and seed" (
   smudges: Thousandths,
   seed: u64,
 ) {
-  set = search.find_faces(if is_wide { 6 } else { 5 }, spacing, die_count * faces_per_die)
-  dice = deal(set, :alike(die_count, faces_per_die))
+  dice = Dice.new(if is_wide { 6 } else { 5 }, spacing).with_more(:alike(die_count, faces_per_die))
   dirt = Dirt { crumbs: F64(crumbs) / 10.0, smudges: F64(smudges) / 10.0 }
   expect simulate_throws(dice, dirt, 300, seed) == plain_tally(dice, dirt, 300, seed)
 }
 
 test "so does the tally for dice of different sizes" (first: Few, others: [Few; 3], seed: u64) {
   order = Order.listed([first, 20, others[0], others[1], others[2]])
-  dice = deal(search.find_faces(5, 5, order.face_count()), order)
+  dice = Dice.new(5, 5).with_more(order)
   dirt = Dirt { crumbs: 15.0, smudges: 15.0 }
   expect simulate_throws(dice, dirt, 300, seed) == plain_tally(dice, dirt, 300, seed)
 }
 
 test "so does the tally for enough dice to need the index" {
-  dice = deal(search.find_faces(5, each(5, 6), 90), :alike(15, 6))
+  dice = Dice.new(5, each(5, 6)).with_more(:alike(15, 6))
   dirt = Dirt { crumbs: 15.0, smudges: 15.0 }
   expect simulate_throws(dice, dirt, 2000, 1) == plain_tally(dice, dirt, 2000, 1)
 }
@@ -76,7 +74,7 @@ test "so does the tally at the default distance and above" {
   set_time_limit(120s)
   (width, spacing, die_count) =
     each((5, 7, 5), (5, 7, 15), (5, 8, 5), (6, 9, 17), (6, 10, 17), (6, 13, 1))
-  dice = deal(search.find_faces(width, spacing, die_count * 6), :alike(die_count, 6))
+  dice = Dice.new(width, spacing).with_more(:alike(die_count, 6))
   for percent in [4.0, 25.0] {
     dirt = Dirt { crumbs: percent, smudges: percent }
     tally = simulate_throws(dice, dirt, 3000, 1)
@@ -87,7 +85,7 @@ test "so does the tally at the default distance and above" {
 
 test "so does the tally of a run so long that its shares don't end with a batch" {
   set_time_limit(120s)
-  dice = deal(search.find_faces(4, 4, 2), :alike(1, 2))
+  dice = Dice.new(4, 4).with_more(:alike(1, 2))
   dirt = Dirt { crumbs: 20.0, smudges: 15.0 }
   count = max_shares * min_share + 131
   expect simulate_throws(dice, dirt, count, 9) == plain_tally(dice, dirt, count, 9)
@@ -139,7 +137,7 @@ test "every die, face and orientation comes up about as often" {
 
 test "a small die comes up as often as a large one" {
   sizes: List<Count> = [1, 20, 4]
-  dice = deal(search.find_faces(4, 4, 25), :listed(sizes))
+  dice = Dice.new(4, 4).with_more(:listed(sizes))
   var sides = Map<(Int, Int), Int>()
   for index in 0..20_000 {
     landing = throw_once(dice, Dirt { crumbs: 0.0, smudges: 0.0 }, 1, index).landing

@@ -1,14 +1,8 @@
 // Why each face that the search keeps is the first grid that could be kept.
 part of search
 
-spec fn extends(set: FaceSet, before: FaceSet) -> Bool {
-  set.width == before.width
-    and set.spacing == before.spacing
-    and before.faces.is_prefix_of(set.faces)
-}
-
 spec fn grew_from(set: FaceSet, before: FaceSet, wanted: Int) -> Bool {
-  extends(set, before) and set.faces.size <= wanted and is_greedy(set)
+  set.extends(before) and set.faces.size <= wanted and is_greedy(set, before.faces.size)
 }
 
 spec fn wants_none_before(set: FaceSet, end: Int) -> Bool {
@@ -132,19 +126,25 @@ proof fn ready_grids_come_first(
 }
 
 proof fn growing_wants_less(set: FaceSet, before: FaceSet) {
-  require extends(set, before)
+  require set.extends(before)
   claim every dots: Dots {
     if set.wants(dots) { before.wants(dots) }
   }
 }
 
-proof fn offering_keeps_order(set: FaceSet, before: FaceSet, dots: Dots, is_kept: Bool) {
-  require is_greedy(before), wants_none_before(before, dots)
+proof fn offering_keeps_order(
+  set: FaceSet,
+  before: FaceSet,
+  dots: Dots,
+  is_kept: Bool,
+  first: Size,
+) {
+  require is_greedy(before, first), wants_none_before(before, dots)
   require set.width == before.width, set.spacing == before.spacing
   require is_kept == is_keepable(dots, before.faces, before.width, before.spacing)
   require set.faces
     == if is_kept { before.faces + [grid.all_forms(dots, before.width)] } else { before.faces }
-  claim is_greedy(set) and not set.wants(dots)
+  claim is_greedy(set, first) and not set.wants(dots)
   claim every other: Dots {
     if set.wants(other) { before.wants(other) }
   }
@@ -219,7 +219,7 @@ proof fn blocks_are_done(
   require are_blocks_of(region, blocks),
     wants_only(before, region, blocks),
     0 < count <= blocks.size
-  require extends(set, before), wants_none_before(set, blocks[count - 1] + region.free + 1)
+  require set.extends(before), wants_none_before(set, blocks[count - 1] + region.free + 1)
   claim wants_only(set, region, blocks[count..])
 
   growing_wants_less(set, before)
