@@ -4,37 +4,18 @@
 import cli
 import io
 import system
-import ./dice { Dice, Order }
+import ./dice { Dice }
 import ./drawing
-import ./faces { Spacing }
-import ./grid { Width }
-import ./hands { Count }
+import ./options { Options }
 import ./report
 import ./sheet
-import ./throws { Dirt, Percent, simulate_throws }
-
-type ThrowCount = Int where it >= 0, "can't be negative"
-
-// Designs dot patterns for dice that a glass table reads from underneath.
-data Options {
-  grid: Width = 5,               // cells along each side of a face, from 3 to 6
-  distance: Spacing = 7,         // the fewest places in which any two faces may differ
-  dice: Count = 5,               // how many dice to design
-  faces: Count = 6,              // faces on each die
-  throws: ThrowCount = 100_000,  // how many throws to simulate, or 0 for none
-  crumbs: Percent = 4.0,         // the percentage of empty cells that gain a dot
-  smudges: Percent = 4.0,        // the percentage of dots that are hidden
-  seed: u64 = 1,                 // the same seed gives the same throws
-  svg: cli.File?,                // also draw the dice in this file, for printing
-} where dice.checked_mul(faces) is not none, "--dice times --faces is too large to count"
-
-Options is cli.Cli
+import ./throws { Dirt, simulate_throws }
 
 fn main() -> u8 {
   options = cli.read<Options>("glass-dice") catch e { return cli.report(e) }
-  order = Order.alike(options.dice, options.faces)
+  order = options.order()
   dice = Dice.new(options.grid, options.distance).with_more(order) catch shortage {
-    message = report.describe_shortage(shortage, options.grid, options.distance, options.dice)
+    message = report.describe_shortage(shortage, options.grid, options.distance, order)
     return io.report(1, "glass-dice: {system.unquoted_line(message)}")
   }
 
@@ -54,7 +35,7 @@ fn main() -> u8 {
 fn print_results(dice: Dice, options: Options) {
   // The rules that Dice keeps are about the distance that was asked for.
   proved require dice.set.width == options.grid, dice.set.spacing == options.distance
-  proved require dice.sizes() == List.filled(options.dice, options.faces)
+  proved require dice.sizes() == options.order().sizes()
 
   // The report is about as many throws as were asked for.
   claim before report.describe_throws(counted, _, _) {

@@ -131,9 +131,72 @@ test "an option that's out of range is refused" with scenarios {
     ("--crumbs 100.5", "--crumbs: must be from 0 to 100"),
     ("--smudges -1", "--smudges: must be from 0 to 100"),
     ("--dice 9223372036854775807", "--dice times --faces is too large to count"),
+    ("--add 6 --dice 5", "--dice and --faces can't go with --add"),
+    ("--add 6 --faces 6", "--dice and --faces can't go with --add"),
   )
   with_tool(() => {
     expect run_command(arguments)
       == CommandResult { exit_code: 2, stderr: "glass-dice: {message} (see --help)\n" }
+  })
+}
+
+const three_dice = """
+  3 dice with 9 faces in all, on a grid of 4 by 4.
+  Walked 472 of 65,536 grids to find them.
+  Faces differ in at least 4 places, however they're turned or mirrored.
+  A reading with at most 1 wrong dot is always right.
+
+  Die 1
+    1          2
+    ● · ● ·    · ● ● ●
+    ● · · ·    · ● · ·
+    · · · ·    ● · · ·
+    · · · ·    · · · ·
+
+  Die 2
+    1          2          3          4
+    · · · ●    ● · ● ●    · · ● ●    ● ● ● ·
+    ● ● · ·    · · ● ·    ● · · ●    ● · ● ●
+    · · · ·    ● · · ·    ● · · ·    ● · · ·
+    · · · ·    · · · ·    · · · ·    · · · ·
+
+  Die 3
+    1          2          3
+    ● ● · ●    ● · · ·    · ● · ·
+    ● · ● ·    ● ● ● ·    ● ● · ●
+    · · · ·    ● · · ·    ● · · ·
+    · · · ·    · · · ·    · · · ·
+
+  """
+
+test "--add starts a set of dice that differ in size" with scenarios {
+  with_tool(() => {
+    expect run_command("--grid 4 --distance 4 --add 2,4,3 --throws 0")
+      == CommandResult { stdout: three_dice }
+  })
+}
+
+test "--add gives the same dice and report as --dice and --faces" with scenarios {
+  with_tool(() => {
+    expect run_command("--add 6,6,6,6,6 --throws 900") == run_command("--throws 900")
+  })
+}
+
+test "too few faces for --add doesn't suggest --dice or --faces" with scenarios {
+  with_tool(() => {
+    expect run_command("--grid 4 --distance 5 --add 6,11") == CommandResult {
+      exit_code: 1,
+      stderr: "glass-dice: too few faces: the 65,536 grids of 4 by 4 yield 16, and the dice need 17. "
+        + "Try a smaller --distance, a larger --grid or fewer faces in --add.\n",
+    }
+  })
+}
+
+test "--add takes only numbers of faces" with scenarios {
+  sizes = each("", "0", "4,0", "-1", "4,", ",4", "4,,6", "4;6", "six", "9223372036854775807,1")
+  with_tool(() => {
+    refusal = run_command("--add={sizes}")
+    expect refusal.exit_code == 2 and refusal.stdout == ""
+    expect refusal.stderr.starts_with("glass-dice: --add must be numbers of faces")
   })
 }

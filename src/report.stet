@@ -1,9 +1,8 @@
 // Words what the search found, and how the throws were read.
 import unicode
-import ./dice { Dice, TooFewFaces, tolerance }
+import ./dice { Dice, Order, TooFewFaces, tolerance }
 import ./faces { Spacing }
 import ./grid { Width }
-import ./hands { Count }
 import ./search
 import ./throws { Counts, Dirt, Tally }
 
@@ -35,13 +34,17 @@ pub fn describe_shortage(
   shortage: TooFewFaces,
   width: Width,
   spacing: Spacing,
-  die_count: Count,
+  order: Order,
 ) -> Text {
   var remedies = List<Str>()
   if spacing > 1 { remedies.push("a smaller --distance") }
   if Width.of(width + 1) is not none { remedies.push("a larger --grid") }
   if shortage.wanted > 1 {
-    remedies.push(if die_count > 1 { "fewer --dice" } else { "fewer --faces" })
+    remedies.push(match order {
+      :alike(1, _) => "fewer --faces"
+      :alike(_, _) => "fewer --dice"
+      :listed(_) => "fewer faces in --add"
+    })
   }
 
   "too few faces: the {search.grid_count(width).with_commas()} grids of {width} by {width} yield "
