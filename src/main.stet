@@ -8,11 +8,16 @@ import ./dice { Dice }
 import ./drawing
 import ./options { Options }
 import ./report
+import ./set_file
 import ./sheet
 import ./throws { Dirt, simulate_throws }
 
 fn main() -> u8 {
   options = cli.read<Options>("glass-dice") catch e { return cli.report(e) }
+  if is_one_file(options.svg, options.save) {
+    return cli.report(cli.invalid("glass-dice", "--svg can't name the set's own file"))
+  }
+
   order = options.order()
   dice = Dice.new(options.grid, options.distance).with_more(order) catch shortage {
     message = report.describe_shortage(shortage, options.grid, options.distance, order)
@@ -29,7 +34,20 @@ fn main() -> u8 {
     return io.report(3, "glass-dice: the output is incomplete: {e}")
   }
 
+  // This comes last, so that a run that fails leaves the file as it was.
+  if options.save is some(file) {
+    io.save_or_print(file.path(), add => add(set_file.write_set(dice))) catch e {
+      return io.report(3, "glass-dice: couldn't save the set: {e}")
+    }
+  }
+
   0
+}
+
+// A file that can't be looked at is left for the call that reads or writes it to report.
+fn is_one_file(first: cli.File?, second: cli.File?) -> Bool {
+  (some(a), some(b)) = (first, second) else return false
+  a.text() == b.text() or (io.is_same_file(a.path(), b.path()) catch _ { false })
 }
 
 fn print_results(dice: Dice, options: Options) {

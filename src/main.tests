@@ -1,5 +1,5 @@
 // These tests run the real main on a simulated machine.
-import server/scenarios { CommandResult, read_file, run_command }
+import server/scenarios { CommandResult, read_file, run_command, start_command, write_file }
 
 fn with_tool(scene: fn()) { scenarios.run(main, autostart: false, scene) }
 
@@ -198,5 +198,74 @@ test "--add takes only numbers of faces" with scenarios {
     refusal = run_command("--add={sizes}")
     expect refusal.exit_code == 2 and refusal.stdout == ""
     expect refusal.stderr.starts_with("glass-dice: --add must be numbers of faces")
+  })
+}
+
+const three_dice_file = """
+  grid 4 distance 4
+  #.#./#.../..../.... .###/.#../#.../....
+  ...#/##../..../.... #.##/..#./#.../.... ..##/#..#/#.../.... ###./#.##/#.../....
+  ##.#/#.#./..../.... #.../###./#.../.... .#../##.#/#.../....
+
+  """
+
+test "--save replaces a file with the set, and prints the same" with scenarios {
+  with_tool(() => {
+    write_file("set.txt", "longer than the set".repeat(99))
+    expect run_command("--grid 4 --distance 4 --add 2,4,3 --throws 0 --save set.txt")
+      == CommandResult { stdout: three_dice }
+    expect read_file("set.txt") == three_dice_file
+  })
+}
+
+test "a set that can't be saved exits with 3" with scenarios {
+  with_tool(() => {
+    failure = run_command("--throws 0 --save missing/set.txt")
+    expect failure.exit_code == 3
+    expect failure.stderr
+      == "glass-dice: couldn't save the set: \"missing/set.txt\": no such file or folder\n"
+  })
+}
+
+test "a run that fails leaves the set's file as it was" with scenarios {
+  (arguments, exit_code) = each(
+    ("--grid 3", 1),
+    ("--grid 7", 2),
+    ("--svg set.txt", 2),
+    ("--svg ./set.txt", 2),
+    ("--svg missing/dice.svg", 3),
+  )
+  with_tool(() => {
+    write_file("set.txt", three_dice_file)
+    expect run_command("{arguments} --throws 0 --save set.txt").exit_code == exit_code
+    expect read_file("set.txt") == three_dice_file
+  })
+}
+
+test "so does a run whose output is lost" with scenarios {
+  with_tool(() => {
+    write_file("set.txt", three_dice_file)
+    tool = start_command("--throws 0 --save set.txt")
+    tool.close_output()
+    expect tool.wait_for_exit(10s) == 3
+    expect read_file("set.txt") == three_dice_file
+  })
+}
+
+test "the sheet and the set can't go to one new file" with scenarios {
+  with_tool(() => {
+    expect run_command("--svg set.txt --save set.txt") == CommandResult {
+      exit_code: 2,
+      stderr: "glass-dice: --svg can't name the set's own file (see --help)\n",
+    }
+
+    expect read_file("set.txt") is none
+  })
+}
+
+test "a crash or a failing disk leaves the old set or the new one" with scenarios {
+  with_tool(() => {
+    write_file("set.txt", three_dice_file)
+    scenarios.check_all_or_nothing("--grid 3 --distance 1 --add 2 --throws 0 --save set.txt")
   })
 }

@@ -20,6 +20,7 @@ pub data Options {
   smudges: Percent = 4.0,        // the percentage of dots that are hidden
   seed: u64 = 1,                 // the same seed gives the same throws
   svg: cli.File?,                // also draw the dice in this file, for printing
+  save: cli.File?,               // also write the set of dice to this file
 }
   where add is none or (dice is none and faces is none), "--dice and --faces can't go with --add",
     (dice else usual_dice).checked_mul(faces else usual_faces) is not none,
