@@ -1,6 +1,6 @@
 // Deals faces out to dice, and reads which one has landed on the glass.
-import ./faces { FaceSet, Spacing, is_keepable }
-import ./grid { Dots, Forms, Orientation, Width, distance }
+import ./faces { FaceSet, Spacing, is_keepable, is_lopsided }
+import ./grid { Dots, Forms, Orientation, Width, distance, fits, orient }
 import ./hands { Count, Hands, Side }
 import ./search
 
@@ -35,9 +35,68 @@ pub data Landing { die: Size, face: Size, orientation: Orientation }
 // Both count only new faces.
 pub data TooFewFaces { found: Size, wanted: Int }
 
+// Two faces that break the spacing. If they're the same one, it's too like its own forms.
+pub data TooClose { first: Side, second: Side, spacing: Spacing }
+
 // It has no dice until some are added.
 pub fn Dice.new(width: Width, spacing: Spacing) -> Dice {
   Dice { set: FaceSet.new(width, spacing), hands: Hands.new() }
+}
+
+// Makes the dice that have these upright faces.
+pub fn Dice.of(width: Width, spacing: Spacing, drawn: [List<Dots>]) -> Dice {
+  require every faces in drawn {
+    faces.size >= 1 and every dots in faces { fits(dots, width) }
+  }
+
+  claim if succeeds {
+    result.set.width == width and result.set.spacing == spacing and result.shows(drawn)
+  }
+
+  // It only refuses faces that do break the spacing, and it names the right ones.
+  claim if fails TooClose { first, second, .. } {
+    are_too_close(drawn, first, second, width, spacing)
+  }
+
+  var set = FaceSet.new(width, spacing), hands = Hands.new()
+  for die, faces in drawn {
+    hands.add_die(faces.size)
+    for face, dots in faces {
+      side = Side { die, face }
+      if not is_lopsided(dots, width, spacing) {
+        fail TooClose { first: side, second: side, spacing }
+      }
+
+      // The set's index clears a face far sooner than a look at every other would.
+      if set.has_form_near(dots, spacing - 1) {
+        (place, _) = find_form(set.faces, dots, spacing - 1) else panic("the index found a form")
+        fail TooClose { first: hands.sides[place], second: side, spacing }
+      }
+
+      _ = set.offer(dots, cleared: set.faces.size)
+    }
+  }
+
+  Dice { set, hands }
+}
+
+// Whether its dice have just these upright faces, in this order.
+pub spec fn Dice.shows(self, drawn: [List<Dots>]) -> Bool {
+  @die_count() == drawn.size and every die, faces in drawn {
+    @size_of(die) == faces.size
+      and every face, dots in faces { @dots(Landing { die, face, orientation: 0 }) == dots }
+  }
+}
+
+spec fn are_too_close(drawn: [List<Dots>], a: Side, b: Side, width: Width, spacing: Int) -> Bool {
+  a.die < drawn.size
+    and a.face < drawn[a.die].size
+    and b.die < drawn.size
+    and b.face < drawn[b.die].size
+    and any p in 0..8 {
+      (a != b or p != 0)
+        and distance(drawn[b.die][b.face], orient(drawn[a.die][a.face], width, p)) < spacing
+    }
 }
 
 // Returns these dice, followed by newly designed ones.

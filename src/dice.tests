@@ -58,3 +58,46 @@ test "every possible reading of 4 by 4 is read as the plain version reads it" {
 }
 
 test "empty glass is refused" { expect dice_for(5, each(1..=8), 5, 6).read(0) is none }
+
+type SmallSpacing = Int where 1 <= it <= 9
+
+test "given faces are taken as they are, or the first that's too close is named" (
+  numbers: List<(u64, Bool)>,
+  width: Width,
+  spacing: SmallSpacing,
+) {
+  var drawn = List<List<Dots>>(), earlier = List<(Side, Dots)>()
+  for (number, starts_a_die) in numbers {
+    if starts_a_die or drawn.is_empty() { drawn.push([]) }
+    dots = plain.numbered((number +% 1) *% 0x9e37_79b9_7f4a_7c15, width)
+    side = Side { die: drawn.size - 1, face: drawn[drawn.size - 1].size }
+    drawn[side.die].push(dots)
+    rival = if plain.is_keepable(dots, [], width, spacing) {
+      earlier
+        .first_where(((_, other)) => {
+          not plain.is_keepable(dots, plain.forms(other, width), width, spacing)
+        })
+        .map(((other, _)) => other)
+    } else {
+      side
+    }
+
+    if rival is some(other) {
+      refusal = TooClose { first: other, second: side, spacing }
+      _ = Dice.of(width, spacing, drawn) catch e {
+        expect e == refusal
+        return
+      }
+
+      panic("the faces were taken")
+    }
+
+    earlier.push((side, dots))
+  }
+
+  dice = Dice.of(width, spacing, drawn)
+  expect dice.sizes() == drawn.map(faces => faces.size)
+  for (side, dots) in earlier {
+    expect dice.dots(Landing { die: side.die, face: side.face, orientation: 0 }) == dots
+  }
+}

@@ -27,6 +27,19 @@ pub type Hands {
 
 pub fn Hands.new() -> Hands { Hands {} }
 
+// Adds one die, which gets all of the next places.
+pub fn Hands.add_die(edit self, size: Count) {
+  spec die = (old @places).size
+  spec first_place = (old @sides).size
+  claim (old @places).is_prefix_of(@places) and @places.size == die + 1
+  claim @places[die].size == size and @sides.size == first_place + size
+  claim every face, place in @places[die] { place == first_place + face }
+
+  @is_regular = false
+  @places.push([])
+  for _ in 0..size { @give_next(@places.size - 1) }
+}
+
 // Adds dice with these numbers of faces. The next places are dealt round them like cards, so that
 // no die gets all of the sparse early faces.
 pub fn Hands.deal(edit self, sizes: [Count]) {

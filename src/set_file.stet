@@ -1,7 +1,66 @@
 // A set of dice as text. The first line is like `grid 4 distance 4`, and each die follows on a line
 // of its own. A face is its upright rows from the top, as in `#.#./#.../..../....`.
 import ./dice { Dice, Landing }
-import ./grid { Dots, Width }
+import ./faces { Spacing }
+import ./grid { Dots, Width, row_stride }
+
+// Lines count from 1, and blank ones count too.
+pub type Malformed = no_dice | heading(line: Int) | face(line: Int, number: Int, width: Width)
+
+// Also fails if two faces are too close, but only once every line is known to be well formed.
+pub fn read_set(contents: [u8]) -> Dice {
+  claim if succeeds { result.die_count() >= 1 }
+
+  var heading: (Width, Spacing)? = none, drawn = List<List<Dots>>(), line_number = 0
+  for line in (contents.strip_prefix("\u{feff}") else contents).split('\n') {
+    line_number += 1
+    words = line.words().list()
+    if words.is_empty() { continue }
+    if heading is some((width, _)) {
+      drawn.push(read_die(words, width, line_number))
+    } else {
+      heading = read_heading(words) else fail Malformed.heading(line_number)
+    }
+  }
+
+  (width, spacing) = heading else fail Malformed.no_dice
+  if drawn.is_empty() { fail Malformed.no_dice }
+  Dice.of(width, spacing, drawn)
+}
+
+fn read_heading(words: [[u8]]) -> (Width, Spacing)? {
+  ["grid", width, "distance", spacing] = words else return none
+  (try Width.of(try width.parse_digits(10)), try Spacing.of(try spacing.parse_digits(10)))
+}
+
+fn read_die(words: [[u8]], width: Width, line_number: Int) -> List<Dots> {
+  var faces = List<Dots>()
+  for i, word in words {
+    faces.push(read_face(word, width) else fail Malformed.face(line_number, i + 1, width))
+  }
+
+  faces
+}
+
+pub fn read_face(text: [u8], width: Width) -> Dots? {
+  claim if result is some(dots) { grid.fits(dots, width) }
+
+  if text.size != width * (width + 1) - 1 { return none }
+  var dots: Dots = 0
+  for row in 0..width {
+    start = row * (width + 1)
+    if row > 0 and text[start - 1] != '/' { return none }
+    for column in 0..width {
+      match text[start + column] {
+        '#' => dots |= u64(1) << (row_stride * row + column)
+        '.' => {}
+        else => return none
+      }
+    }
+  }
+
+  dots
+}
 
 pub fn write_set(dice: Dice) -> Text {
   var text = "grid {dice.set.width} distance {dice.set.spacing}\n"
