@@ -1,10 +1,11 @@
 // glass-dice [OPTIONS]
 //
-// Exits with 1 if the search yields too few faces, 2 for a wrong option, and 3 if output was lost.
+// Exits with 1 if the search yields too few faces, 2 for a wrong option or input, and 3 if output
+// was lost.
 import cli
 import io
 import system
-import ./dice { Dice }
+import ./dice { Dice, TooClose }
 import ./drawing
 import ./options { Options }
 import ./report
@@ -14,13 +15,20 @@ import ./throws { Dirt, simulate_throws }
 
 fn main() -> u8 {
   options = cli.read<Options>("glass-dice") catch e { return cli.report(e) }
-  if is_one_file(options.svg, options.save) {
+  if is_one_file(options.svg, options.load) or is_one_file(options.svg, options.save) {
     return cli.report(cli.invalid("glass-dice", "--svg can't name the set's own file"))
   }
 
-  order = options.order()
-  dice = Dice.new(options.grid, options.distance).with_more(order) catch shortage {
-    message = report.describe_shortage(shortage, options.grid, options.distance, order)
+  given = if options.load is some(file) {
+    load_set(file.path()) else return 2
+  } else {
+    Dice.new(options.width(), options.spacing())
+  }
+
+  (width, spacing) = (given.set.width, given.set.spacing)
+  dice = given.with_more(options.order()) catch shortage {
+    is_loaded = options.load is not none
+    message = report.describe_shortage(shortage, width, spacing, options.order(), is_loaded)
     return io.report(1, "glass-dice: {system.unquoted_line(message)}")
   }
 
@@ -50,17 +58,34 @@ fn is_one_file(first: cli.File?, second: cli.File?) -> Bool {
   a.text() == b.text() or (io.is_same_file(a.path(), b.path()) catch _ { false })
 }
 
+// If it can't, it tells the user why.
+fn load_set(path: Path) -> Dice? {
+  set_file.read_set(io.reader(path).read_all()) catch e {
+    message = match e {
+      io.Error(error) => "{error}"
+      set_file.Malformed(fault) => report.describe_malformed(fault)
+      TooClose(faces) => report.describe_too_close(faces)
+    }
+
+    io.print_error("glass-dice: couldn't load the set: {message}")
+    return none
+  }
+}
+
 fn print_results(dice: Dice, options: Options) {
-  // The rules that Dice keeps are about the distance that was asked for.
-  proved require dice.set.width == options.grid, dice.set.spacing == options.distance
-  proved require dice.sizes() == options.order().sizes()
+  // The rules that a new set keeps are about the distance that was asked for.
+  proved require if options.load is none {
+    dice.set.width == options.width()
+      and dice.set.spacing == options.spacing()
+      and dice.sizes() == options.order().sizes()
+  }
 
   // The report is about as many throws as were asked for.
   claim before report.describe_throws(counted, _, _) {
-    counted.size() == options.throws and counted.is_honest(options.distance)
+    counted.size() == options.throws and counted.is_honest(dice.set.spacing)
   }
 
-  var output = report.describe_design(dice)
+  var output = report.describe_design(dice, has_new_faces: options.order().face_count() > 0)
   drawing.draw_dice(dice, edit output, text => io.write_stdout(text))
   if options.throws > 0 {
     dirt = Dirt { crumbs: options.crumbs, smudges: options.smudges }

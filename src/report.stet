@@ -1,21 +1,28 @@
-// Words what the search found, and how the throws were read.
+// Words what the search found, what's wrong with a set, and how the throws were read.
 import unicode
-import ./dice { Dice, Order, TooFewFaces, tolerance }
-import ./faces { Spacing }
+import ./dice { Dice, Order, TooClose, TooFewFaces, tolerance }
+import ./faces { FaceSet, Spacing }
 import ./grid { Width }
+import ./hands { Side }
 import ./search
+import ./set_file { Malformed }
 import ./throws { Counts, Dirt, Tally }
 
-pub fn describe_design(dice: Dice) -> Text {
+pub fn describe_design(dice: Dice, has_new_faces: Bool) -> Text {
   set = dice.set
-  walked = search.grids_up_to(set.faces[set.faces.size - 1][0], set.width)
+  walk = if has_new_faces { describe_walk(set) } else { "" }
   """
     {describe_sizes(dice.sizes())}, on a grid of {set.width} by {set.width}.
-    Walked {walked.with_commas()} of {search.grid_count(set.width).with_commas()} grids to find them.
-    Faces differ in at least {counted(set.spacing, "place", "places")}, however they're turned or mirrored.
+    {walk}Faces differ in at least {counted(set.spacing, "place", "places")}, however they're turned or mirrored.
     A reading with at most {counted(tolerance(set.spacing), "wrong dot", "wrong dots")} is always right.
 
     """
+}
+
+// New faces are at the end of the set, in the order that the walk found them.
+fn describe_walk(set: FaceSet) -> Text {
+  walked = search.grids_up_to(set.faces[set.faces.size - 1][0], set.width)
+  "Walked {walked.with_commas()} of {search.grid_count(set.width).with_commas()} grids to find them.\n"
 }
 
 fn describe_sizes(sizes: [Size]) -> Text {
@@ -35,10 +42,14 @@ pub fn describe_shortage(
   width: Width,
   spacing: Spacing,
   order: Order,
+  is_loaded: Bool,
 ) -> Text {
   var remedies = List<Str>()
-  if spacing > 1 { remedies.push("a smaller --distance") }
-  if Width.of(width + 1) is not none { remedies.push("a larger --grid") }
+  if not is_loaded {
+    if spacing > 1 { remedies.push("a smaller --distance") }
+    if Width.of(width + 1) is not none { remedies.push("a larger --grid") }
+  }
+
   if shortage.wanted > 1 {
     remedies.push(match order {
       :alike(1, _) => "fewer --faces"
@@ -48,8 +59,8 @@ pub fn describe_shortage(
   }
 
   "too few faces: the {search.grid_count(width).with_commas()} grids of {width} by {width} yield "
-    + "{shortage.found.with_commas()}, and the dice need {shortage.wanted.with_commas()}. "
-    + "Try {one_of(remedies)}."
+    + "{shortage.found.with_commas()}, and the dice need {shortage.wanted.with_commas()}."
+    + if remedies.is_empty() { "" } else { " Try {one_of(remedies)}." }
 }
 
 fn one_of(choices: [Str]) -> Text {
@@ -60,6 +71,28 @@ fn one_of(choices: [Str]) -> Text {
 }
 
 expect one_of(["a"]) == "a" and one_of(["a", "b", "c"]) == "a, b or c"
+
+pub fn describe_malformed(fault: Malformed) -> Text {
+  match fault {
+    :no_dice => "the file has no dice"
+    :heading(line) => "line {line}: expected a line like `grid 4 distance 4`, "
+      + "with a grid from 3 to 6 and a distance of at least 1"
+    :face(line, number, width) =>
+      "line {line}: face {number} isn't {width} rows of {width} cells, each # or ., joined by /"
+  }
+}
+
+pub fn describe_too_close(faces: TooClose) -> Text {
+  rival = if faces.first == faces.second {
+    "its own turned or mirrored forms"
+  } else {
+    name_of(faces.second)
+  }
+
+  "{name_of(faces.first)} is too close to {rival} for a distance of {faces.spacing}"
+}
+
+fn name_of(side: Side) -> Text { "die {side.die + 1} face {side.face + 1}" }
 
 // Has a row for each number of wrong dots that came up.
 pub fn describe_throws(tally: Tally, dirt: Dirt, seed: u64) -> Text {
