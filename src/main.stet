@@ -11,10 +11,12 @@ import ./options { Options }
 import ./report
 import ./set_file
 import ./sheet
-import ./throws { Dirt, simulate_throws }
+import ./throws { simulate_throws }
 
 fn main() -> u8 {
   options = cli.read<Options>("glass-dice") catch e { return cli.report(e) }
+  if options.read is some(file) { return answer_readings(load_set(file.path()) else return 2) }
+
   if is_one_file(options.svg, options.load) or is_one_file(options.svg, options.save) {
     return cli.report(cli.invalid("glass-dice", "--svg can't name the set's own file"))
   }
@@ -72,6 +74,29 @@ fn load_set(path: Path) -> Dice? {
   }
 }
 
+// Answers each line of standard input before it waits for the next, and returns the exit code.
+fn answer_readings(dice: Dice) -> u8 {
+  var input = io.stdin(), exit_code: u8 = 0
+  loop {
+    next = input.read_line() catch e {
+      return io.report(2, "glass-dice: couldn't read the readings: {e}")
+    }
+
+    line = next else return exit_code
+    answer = match set_file.read_face(line.trim(), dice.set.width) {
+      some(seen) => report.describe_reading(dice, seen, dice.read(seen))
+      none => {
+        exit_code = 2
+        "bad reading"
+      }
+    }
+
+    io.write_stdout("{answer}\n") catch e {
+      return io.report(3, "glass-dice: the output is incomplete: {e}")
+    }
+  }
+}
+
 fn print_results(dice: Dice, options: Options) {
   // The rules that a new set keeps are about the distance that was asked for.
   proved require if options.load is none {
@@ -82,15 +107,15 @@ fn print_results(dice: Dice, options: Options) {
 
   // The report is about as many throws as were asked for.
   claim before report.describe_throws(counted, _, _) {
-    counted.size() == options.throws and counted.is_honest(dice.set.spacing)
+    counted.size() == options.throw_count() and counted.is_honest(dice.set.spacing)
   }
 
   var output = report.describe_design(dice, has_new_faces: options.order().face_count() > 0)
   drawing.draw_dice(dice, edit output, text => io.write_stdout(text))
-  if options.throws > 0 {
-    dirt = Dirt { crumbs: options.crumbs, smudges: options.smudges }
-    tally = simulate_throws(dice, dirt, options.throws, options.seed)
-    output.add(report.describe_throws(tally, dirt, options.seed))
+  if options.throw_count() > 0 {
+    (dirt, seed) = (options.dirt(), options.throw_seed())
+    tally = simulate_throws(dice, dirt, options.throw_count(), seed)
+    output.add(report.describe_throws(tally, dirt, seed))
   }
 
   io.write_stdout(output)

@@ -1,5 +1,7 @@
 // These tests run the real main on a simulated machine.
-import server/scenarios { CommandResult, read_file, run_command, start_command, write_file }
+import server/scenarios {
+  CommandResult, becomes_true, read_file, run_command, start_command, write_file,
+}
 
 fn with_tool(scene: fn()) { scenarios.run(main, autostart: false, scene) }
 
@@ -440,6 +442,7 @@ test "a file that can't be loaded is refused, with the reason" with scenarios {
     expect run_command("--load set.txt --save set.txt")
       == CommandResult { exit_code: 2, stderr: "glass-dice: couldn't load the set: {reason}\n" }
     expect read_file("set.txt") == contents
+    expect run_command("--read set.txt", input: "\n") == run_command("--load set.txt")
   })
 }
 
@@ -448,6 +451,70 @@ test "so is one that's missing" with scenarios {
     expect run_command("--load set.txt") == CommandResult {
       exit_code: 2,
       stderr: "glass-dice: couldn't load the set: \"set.txt\": no such file or folder\n",
+    }
+  })
+}
+
+const answers = """
+  die 1 face 1 mirrored no turn 0 wrong 0
+  die 2 face 4 mirrored no turn 90 wrong 0
+  die 5 face 2 mirrored yes turn 90 wrong 1
+  die 3 face 3 mirrored no turn 270 wrong 0
+  refused
+  bad reading
+  bad reading
+  die 4 face 1 mirrored yes turn 0 wrong 0
+
+  """
+
+test "--read answers every line, and exits with 2 if one was bad" with scenarios {
+  with_tool(() => {
+    write_file("set.txt", five_dice_file)
+    readings =
+      "#.#./#.../..../....\n.###/...#/..##/..#.\n...#/..##/.#.#/..#.\n.#../..../##../.##.\r\n"
+        + "#.#./#.../..../..##\n..../..../....\n\n  .#../###./...#/....\n"
+    expect run_command("--read set.txt", input: readings)
+      == CommandResult { exit_code: 2, stdout: answers }
+  })
+}
+
+test "a refusal isn't a bad reading, and the last line needs no ending" with scenarios {
+  with_tool(() => {
+    write_file("set.txt", five_dice_file)
+    expect run_command("--read set.txt") == CommandResult {}
+    expect run_command("--read=set.txt", input: "..../..../..../....")
+      == CommandResult { stdout: "refused\n" }
+    expect run_command("--read set.txt", input: [0xff])
+      == CommandResult { exit_code: 2, stdout: "bad reading\n" }
+  })
+}
+
+test "each line is answered before the next is sent" with scenarios {
+  with_tool(() => {
+    write_file("set.txt", five_dice_file)
+    tool = start_command("--read set.txt")
+    tool.type_text("\n")
+    expect becomes_true(1s, () => tool.stdout() == "bad reading\n")
+    tool.type_text("..../..../..../....\n")
+    expect becomes_true(1s, () => tool.stdout() == "bad reading\nrefused\n")
+    tool.close_output()
+    tool.type_text("\n")
+    expect tool.wait_for_exit(1s) == 3
+  })
+}
+
+test "--read refuses every other option that the help lists" with scenarios {
+  with_tool(() => {
+    help = run_command("--help").stdout
+    others = help.lines()
+      .filter_map(line => line.words().first())
+      .filter(word => word.starts_with("--") and word != "--read")
+    expect others.size == 12
+    for option in others {
+      expect run_command("--read set.txt {option} 4") == CommandResult {
+        exit_code: 2,
+        stderr: "glass-dice: --read takes no other option (see --help)\n",
+      }
     }
   })
 }

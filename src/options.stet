@@ -4,26 +4,32 @@ import ./dice { Order }
 import ./faces { Spacing }
 import ./grid { Width }
 import ./hands { Count }
-import ./throws { Percent }
+import ./throws { Dirt, Percent }
 
 type ThrowCount = Int where it >= 0, "can't be negative"
 
 // Designs dot patterns for dice that a glass table reads from underneath.
 pub data Options {
-  grid: Width?,  // cells along each side of a face, from 3 to 6 (5 by default)
-  distance: Spacing?,  // the fewest places in which any two faces may differ (7 by default)
-  dice: Count?,  // how many dice to design (5 by default)
-  faces: Count?,  // faces on each die (6 by default)
-  add: Sizes?,  // design dice with these numbers of faces, such as 4,6,20
-  throws: ThrowCount = 100_000,  // how many throws to simulate, or 0 for none
-  crumbs: Percent = 4.0,  // the percentage of empty cells that gain a dot
-  smudges: Percent = 4.0,  // the percentage of dots that are hidden
-  seed: u64 = 1,  // the same seed gives the same throws
-  svg: cli.File?,  // also draw the dice in this file, for printing
-  load: cli.File?,  // start from the set of dice in this file
-  save: cli.File?,  // also write the set of dice to this file
+  grid: Width?,         // cells along each side of a face, from 3 to 6 (5 by default)
+  distance: Spacing?,   // the fewest places in which any two faces may differ (7 by default)
+  dice: Count?,         // how many dice to design (5 by default)
+  faces: Count?,        // faces on each die (6 by default)
+  add: Sizes?,          // design dice with these numbers of faces, such as 4,6,20
+  throws: ThrowCount?,  // how many throws to simulate, or 0 for none (100000 by default)
+  crumbs: Percent?,     // the percentage of empty cells that gain a dot (4 by default)
+  smudges: Percent?,    // the percentage of dots that are hidden (4 by default)
+  seed: u64?,           // the same seed gives the same throws (1 by default)
+  svg: cli.File?,       // also draw the dice in this file, for printing
+  load: cli.File?,      // start from the set of dice in this file
+  save: cli.File?,      // also write the set of dice to this file
+  read: cli.File?,      // only answer each reading on standard input, for the set in this file
 }
-  where add is none or (dice is none and faces is none), "--dice and --faces can't go with --add",
+  where read is none
+      or (grid, distance, dice, faces, throws, seed) is (none, none, none, none, none, none),
+    "--read takes no other option",
+    read is none or (crumbs, smudges, add, svg, load, save) is (none, none, none, none, none, none),
+    "--read takes no other option",
+    add is none or (dice is none and faces is none), "--dice and --faces can't go with --add",
     load is none or (dice is none and faces is none), "--dice and --faces can't go with --load",
     load is none or (grid is none and distance is none),
     "--grid and --distance can't go with --load",
@@ -37,10 +43,21 @@ const usual_grid = 5
 const usual_distance = 7
 const usual_dice = 5
 const usual_faces = 6
+const usual_throws = 100_000
+const usual_dirt = 4.0
+const usual_seed = 1
 
 // These two are for a new set. A loaded one has its own.
 pub fn Options.width(self) -> Width { @grid else usual_grid }
 pub fn Options.spacing(self) -> Spacing { @distance else usual_distance }
+
+pub fn Options.throw_count(self) -> Int { @throws else usual_throws }
+
+pub fn Options.dirt(self) -> Dirt {
+  Dirt { crumbs: @crumbs else usual_dirt, smudges: @smudges else usual_dirt }
+}
+
+pub fn Options.throw_seed(self) -> u64 { @seed else usual_seed }
 
 // Returns the dice that this run is to design.
 pub fn Options.order(self) -> Order {

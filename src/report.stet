@@ -1,8 +1,8 @@
-// Words what the search found, what's wrong with a set, and how the throws were read.
+// Words what the search found, what's wrong with a set, and how throws and readings were read.
 import unicode
-import ./dice { Dice, Order, TooClose, TooFewFaces, tolerance }
+import ./dice { Dice, Landing, Order, TooClose, TooFewFaces, tolerance }
 import ./faces { FaceSet, Spacing }
-import ./grid { Width }
+import ./grid { Dots, Width }
 import ./hands { Side }
 import ./search
 import ./set_file { Malformed }
@@ -90,6 +90,14 @@ pub fn describe_too_close(faces: TooClose) -> Text {
   }
 
   "{name_of(faces.first)} is too close to {rival} for a distance of {faces.spacing}"
+}
+
+pub fn describe_reading(dice: Dice, seen: Dots, reading: Landing?) -> Text {
+  landing = reading else return "refused"
+  side = Side { die: landing.die, face: landing.face }
+  mirrored = if landing.orientation >= 4 { "yes" } else { "no" }
+  wrong_dots = grid.distance(seen, dice.dots(landing))
+  "{name_of(side)} mirrored {mirrored} turn {90 * (landing.orientation % 4)} wrong {wrong_dots}"
 }
 
 fn name_of(side: Side) -> Text { "die {side.die + 1} face {side.face + 1}" }
