@@ -8,6 +8,7 @@ import system
 import ./dice { Dice, TooClose }
 import ./drawing
 import ./options { Options }
+import ./reader { Reader }
 import ./report
 import ./set_file
 import ./sheet
@@ -75,7 +76,8 @@ fn load_set(path: Path) -> Dice? {
 }
 
 // Answers each line of standard input before it waits for the next, and returns the exit code.
-fn answer_readings(dice: Dice) -> u8 {
+fn answer_readings(take dice: Dice) -> u8 {
+  reader = Reader.new(dice)
   var input = io.stdin(), exit_code: u8 = 0
   loop {
     next = input.read_line() catch e {
@@ -83,8 +85,8 @@ fn answer_readings(dice: Dice) -> u8 {
     }
 
     line = next else return exit_code
-    answer = match set_file.read_face(line.trim(), dice.set.width) {
-      some(seen) => report.describe_reading(dice, seen, dice.read(seen))
+    answer = match set_file.read_face(line.trim(), reader.dice.set.width) {
+      some(seen) => report.describe_reading(reader.dice, seen, reader.read(seen))
       none => {
         exit_code = 2
         "bad reading"
