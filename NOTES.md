@@ -34,6 +34,9 @@ None.
   0% or 100% without being so is shown as `<0.01%` or `>99.99%`.
 - `--svg` replaces the file. Its cells are 4 mm apart, and its dots are 3 mm across.
 - The set is saved last, so a run that fails to save it has already printed its dice.
+- If `--save` names the loaded file, and something else has changed it since, the run exits 3 and
+  leaves it alone. Otherwise another run's new dice would be lost.
+- `--svg` can't name the file of `--load` or `--save`, as the sheet would replace the set: exit 2.
 - A set's file is checked for malformed lines before its distances, and only the first fault is named.
 - In a set's file and in readings, tabs count as spaces, and a byte-order mark at the start is ignored.
 - `--read` exits 2 if it can't read standard input, and 3 if it can't write an answer.

@@ -14,18 +14,24 @@ import ./set_file
 import ./sheet
 import ./throws { simulate_throws }
 
+// A set, and what its file held.
+data Loaded { dice: Dice, contents: List<u8> }
+
 fn main() -> u8 {
   options = cli.read<Options>("glass-dice") catch e { return cli.report(e) }
-  if options.read is some(file) { return answer_readings(load_set(file.path()) else return 2) }
+  if options.read is some(file) {
+    loaded = load_set(file.path()) else return 2
+    return answer_readings(loaded.dice)
+  }
 
   if is_one_file(options.svg, options.load) or is_one_file(options.svg, options.save) {
     return cli.report(cli.invalid("glass-dice", "--svg can't name the set's own file"))
   }
 
-  given = if options.load is some(file) {
+  Loaded { dice: given, contents } = if options.load is some(file) {
     load_set(file.path()) else return 2
   } else {
-    Dice.new(options.width(), options.spacing())
+    Loaded { dice: Dice.new(options.width(), options.spacing()), contents: [] }
   }
 
   (width, spacing) = (given.set.width, given.set.spacing)
@@ -47,7 +53,8 @@ fn main() -> u8 {
 
   // This comes last, so that a run that fails leaves the file as it was.
   if options.save is some(file) {
-    io.save_or_print(file.path(), add => add(set_file.write_set(dice))) catch e {
+    expected: [u8]? = if is_one_file(options.load, options.save) { contents } else { none }
+    save_set(file.path(), dice, expected) catch e {
       return io.report(3, "glass-dice: couldn't save the set: {e}")
     }
   }
@@ -62,8 +69,11 @@ fn is_one_file(first: cli.File?, second: cli.File?) -> Bool {
 }
 
 // If it can't, it tells the user why.
-fn load_set(path: Path) -> Dice? {
-  set_file.read_set(io.reader(path).read_all()) catch e {
+fn load_set(path: Path) -> Loaded? {
+  {
+    contents = io.reader(path).read_all()
+    Loaded { dice: set_file.read_set(contents), contents }
+  } catch e {
     message = match e {
       io.Error(error) => "{error}"
       set_file.Malformed(fault) => report.describe_malformed(fault)
@@ -73,6 +83,16 @@ fn load_set(path: Path) -> Dice? {
     io.print_error("glass-dice: couldn't load the set: {message}")
     return none
   }
+}
+
+// A file that was loaded has to hold what it did then, or another run's new dice would be lost.
+fn save_set(path: Path, dice: Dice, expected: [u8]?) {
+  text = set_file.write_set(dice)
+  if expected is none { return io.save_or_print(path, add => add(text)) }
+  io.update(path, contents => {
+    if contents != expected { fail io.error(path, :changed) }
+    copy text.bytes
+  })
 }
 
 // Answers each line of standard input before it waits for the next, and returns the exit code.

@@ -518,3 +518,19 @@ test "--read refuses every other option that the help lists" with scenarios {
     }
   })
 }
+
+test "two runs that add to one file at once never lose a die" with scenarios {
+  with_tool(() => {
+    write_file("set.txt", "grid 3 distance 1\n##./.../...\n")
+    command = "--load set.txt --throws 0 --save set.txt"
+    scenarios.check_concurrent("{command} --add 1", "{command} --add 2", busy: ["changed"])
+  })
+}
+
+test "a crash or a failing disk never damages a set that's saved where it was loaded"
+    with scenarios {
+  with_tool(() => {
+    write_file("set.txt", "grid 3  distance 1\r\n\r\n##./.../...")
+    scenarios.check_all_or_nothing("--load set.txt --throws 0 --save set.txt")
+  })
+}
