@@ -1,0 +1,94 @@
+#!/usr/bin/env python3
+"""Saves, extends and reads large sets with the built program, which should take only seconds."""
+import os
+import random
+import subprocess
+
+PROGRAM = os.environ["PROGRAM"]
+rng = random.Random(1)
+
+
+def run(arguments, lines=()):
+    command = [PROGRAM, *arguments.split()]
+    done = subprocess.run(command, input="\n".join(lines), capture_output=True, encoding="utf-8", timeout=20)
+    assert done.returncode == 0, (arguments, done.returncode, done.stderr)
+    return done.stdout.splitlines()
+
+
+def oriented(face, is_mirrored, turns):
+    rows = [row[::-1] if is_mirrored else row for row in face.split("/")]
+    for _ in range(turns):
+        rows = ["".join(column) for column in zip(*reversed(rows))]
+    return "/".join(rows)
+
+
+def dirtied(face, count):
+    cells = list(face)
+    for at in rng.sample([at for at, cell in enumerate(cells) if cell != "/"], count):
+        cells[at] = "#" if cells[at] == "." else "."
+    return "".join(cells)
+
+
+def saved_dice():
+    with open("set.txt") as file:
+        heading, *dice = file.read().splitlines()
+    return heading, [die.split(" ") for die in dice]
+
+
+def check_set(width, distance, faces_per_die):
+    run(f"--grid {width} --distance {distance} --dice 2000 --faces {faces_per_die} --save set.txt")
+    heading, dice = saved_dice()
+    assert heading == f"grid {width} distance {distance}"
+
+    # A maker's own file has its faces in any order and any way up, and has gaps in the walk.
+    dice = [[oriented(face, rng.randrange(2), rng.randrange(4)) for face in die] for die in dice]
+    gap = dice.pop(0)
+    rng.shuffle(dice)
+    with open("set.txt", "w") as file:
+        file.write("\n".join([heading, *map(" ".join, dice)]))
+
+    run(f"--load set.txt --add {faces_per_die + 14} --save set.txt")
+    _, extended = saved_dice()
+    assert extended[:-1] == dice and len(extended[-1]) == faces_per_die + 14
+    assert extended[-1][0] in [oriented(gap[0], way // 4, way % 4) for way in range(8)]
+
+    readings, answers = [], []
+    for _ in range(100_000):
+        die = rng.randrange(len(extended))
+        face = rng.randrange(len(extended[die]))
+        is_mirrored, turns, wrong = rng.randrange(2), rng.randrange(4), rng.randrange((distance + 1) // 2)
+        readings.append(dirtied(oriented(extended[die][face], is_mirrored, turns), wrong))
+        answers.append(
+            f"die {die + 1} face {face + 1} mirrored {'yes' if is_mirrored else 'no'}"
+            f" turn {90 * turns} wrong {wrong}"
+        )
+    assert run("--read set.txt", readings) == answers
+
+
+def check_answers_at_once():
+    """A table waits for each answer before it sends another reading."""
+    run("--add 1 --save set.txt")
+    _, [[face]] = saved_dice()
+    command = ["timeout", "20", PROGRAM, "--read", "set.txt"]
+    with subprocess.Popen(command, stdin=subprocess.PIPE, stdout=subprocess.PIPE, text=True) as tool:
+        for reading, answer in [("", "bad reading"), (face, "die 1 face 1 mirrored no turn 0 wrong 0")]:
+            print(reading, file=tool.stdin, flush=True)
+            assert tool.stdout.readline() == answer + "\n"
+    assert tool.returncode == 2
+
+
+def check_full_output():
+    """The set isn't saved unless all of the output was written."""
+    run("--add 1 --save set.txt")
+    before = saved_dice()
+    with open("/dev/full", "w") as full:
+        command = [PROGRAM, *"--load set.txt --add 6 --save set.txt".split()]
+        assert subprocess.run(command, stdout=full, stderr=subprocess.DEVNULL).returncode == 3
+    assert saved_dice() == before
+
+
+check_answers_at_once()
+check_full_output()
+check_set(6, 7, faces_per_die=6)
+check_set(6, 3, faces_per_die=20)
+check_set(5, 1, faces_per_die=100)
