@@ -1,5 +1,7 @@
-// Deals faces out to dice, and reads which one has landed on the glass.
-import ./faces { FaceSet, Spacing, is_keepable, is_lopsided }
+// Makes a set of dice from given faces and new ones, and reads which has landed on the glass.
+part proofs/dice
+
+import ./faces { FaceSet, Spacing, is_keepable, is_lopsided, is_unlike_own_forms }
 import ./grid { Dots, Forms, Orientation, Width, distance, fits, orient }
 import ./hands { Count, Hands, Side }
 import ./search
@@ -40,6 +42,8 @@ pub data TooClose { first: Side, second: Side, spacing: Spacing }
 
 // It has no dice until some are added.
 pub fn Dice.new(width: Width, spacing: Spacing) -> Dice {
+  claim result.set.width == width and result.set.spacing == spacing and result.die_count() == 0
+
   Dice { set: FaceSet.new(width, spacing), hands: Hands.new() }
 }
 
@@ -58,23 +62,77 @@ pub fn Dice.of(width: Width, spacing: Spacing, drawn: [List<Dots>]) -> Dice {
     are_too_close(drawn, first, second, width, spacing)
   }
 
-  var set = FaceSet.new(width, spacing), hands = Hands.new()
+  var dice = Dice.new(width, spacing)
   for die, faces in drawn {
-    hands.add_die(faces.size)
-    for face, dots in faces {
-      side = Side { die, face }
-      if not is_lopsided(dots, width, spacing) {
-        fail TooClose { first: side, second: side, spacing }
-      }
+    invariant dice.set.width == width and dice.set.spacing == spacing and dice.shows(drawn[..die])
 
-      // The set's index clears a face far sooner than a look at every other would.
-      if set.has_form_near(dots, spacing - 1) {
-        (place, _) = find_form(set.faces, dots, spacing - 1) else panic("the index found a form")
-        fail TooClose { first: hands.sides[place], second: side, spacing }
-      }
+    dice = dice.with_die(faces)
+  }
 
-      _ = set.offer(dots, cleared: set.faces.size)
+  dice
+}
+
+// Returns these dice, followed by one that has these upright faces.
+fn Dice.with_die(take self, faces: [Dots]) -> Dice {
+  proved require faces.size >= 1, every dots in faces { fits(dots, @set.width) }
+  claim if succeeds {
+    result.keeps(self)
+      and result.die_count() == @die_count() + 1
+      and result.shows_die(@die_count(), faces)
+  }
+
+  claim if fails TooClose { first, second, .. } {
+    second.die == @die_count()
+      and second.face < faces.size
+      and if first.die == second.die {
+        first.face < faces.size
+          and is_too_close(
+            faces[first.face],
+            faces[second.face],
+            first == second,
+            @set.width,
+            @set.spacing,
+          )
+      } else {
+        @has(Landing { die: first.die, face: first.face, orientation: 0 })
+          and is_too_close(
+            @dots(Landing { die: first.die, face: first.face, orientation: 0 }),
+            faces[second.face],
+            false,
+            @set.width,
+            @set.spacing,
+          )
+      }
+  }
+
+  (die, width, spacing) = (@die_count(), @set.width, @set.spacing)
+  spec earlier = self
+  var set = take @set, hands = take @hands
+  hands.add_die(faces.size)
+  for face, dots in faces {
+    invariant set.extends(earlier.set) and set.faces.size == earlier.set.faces.size + face
+    invariant every done in 0..face { set.faces[earlier.set.faces.size + done][0] == faces[done] }
+
+    side = Side { die, face }
+    if not is_lopsided(dots, width, spacing) {
+      fail TooClose { first: side, second: side, spacing }
     }
+
+    // The set's index clears a face far sooner than a look at every other would.
+    if set.has_form_near(dots, spacing - 1) {
+      (place, orientation) =
+        find_form(set.faces, dots, spacing - 1) else panic("the index found a form")
+      first = hands.sides[place]
+      proof near_form_is_too_close(set.faces[place], orientation, dots, width, spacing)
+      prove hands.places[first.die][first.face] == place
+      prove if first.die == die {
+        first.face < face and set.faces[place][0] == faces[first.face]
+      }
+
+      fail TooClose { first, second: side, spacing }
+    }
+
+    _ = set.offer(dots, cleared: set.faces.size)
   }
 
   Dice { set, hands }
@@ -82,21 +140,13 @@ pub fn Dice.of(width: Width, spacing: Spacing, drawn: [List<Dots>]) -> Dice {
 
 // Whether its dice have just these upright faces, in this order.
 pub spec fn Dice.shows(self, drawn: [List<Dots>]) -> Bool {
-  @die_count() == drawn.size and every die, faces in drawn {
-    @size_of(die) == faces.size
-      and every face, dots in faces { @dots(Landing { die, face, orientation: 0 }) == dots }
-  }
+  @die_count() == drawn.size and every die, faces in drawn { @shows_die(die, faces) }
 }
 
-spec fn are_too_close(drawn: [List<Dots>], a: Side, b: Side, width: Width, spacing: Int) -> Bool {
-  a.die < drawn.size
-    and a.face < drawn[a.die].size
-    and b.die < drawn.size
-    and b.face < drawn[b.die].size
-    and any p in 0..8 {
-      (a != b or p != 0)
-        and distance(drawn[b.die][b.face], orient(drawn[a.die][a.face], width, p)) < spacing
-    }
+spec fn Dice.shows_die(self, die: Size, faces: [Dots]) -> Bool {
+  die < @die_count()
+    and @size_of(die) == faces.size
+    and every face, dots in faces { @dots(Landing { die, face, orientation: 0 }) == dots }
 }
 
 // Returns these dice, followed by newly designed ones.

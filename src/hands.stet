@@ -1,4 +1,5 @@
 // Which die holds each of a set's faces. A face is known here only by its place in the set.
+part proofs/hands
 
 pub type Count = Int where it >= 1, "must be at least 1"
 
@@ -52,12 +53,68 @@ pub fn Hands.deal(edit self, sizes: [Count]) {
   first = @places.size
   @is_regular = first == 0 and sizes.all(size => size == sizes[0])
   @sides.reserve(sizes.sum())
-  @places.grow_by(sizes.size, [])
-  for i, size in sizes { @places[first + i].reserve_exact(size) }
-  var unfilled = List.filled_by(sizes.size, i => first + i)
+  for done, size in sizes {
+    invariant @places.size == first + done and (old @places).is_prefix_of(@places)
+    invariant every die in first..first + done { @places[die].size == 0 }
+
+    var hand = List<Size>()
+    hand.reserve_exact(size)
+    @places.push(hand)
+  }
+
+  var unfilled = List.filled_by(sizes.size, i => Size(first + i))
+  spec var round = 0
+  prove every die in first..@places.size { unfilled[die - first] == die }
   while not unfilled.is_empty() {
-    for die in unfilled { @give_next(die) }
+    invariant @places.size == first + sizes.size and (old @places).is_prefix_of(@places)
+    invariant round >= 0 and every i, size in sizes { @places[first + i].size == min(size, round) }
+    invariant is_rising(unfilled)
+      and every die in unfilled { first <= die < @places.size and sizes[die - first] > round }
+    invariant every i, size in sizes { size <= round or unfilled.has(first + i) }
+    invariant first_place <= @sides.size and are_in_turn(@sides[first_place..])
+    invariant every side in @sides[first_place..] { side.face < round }
+
+    @deal_round(unfilled)
     unfilled.retain(die => @places[die].size < sizes[die - first])
+    spec round += 1
+  }
+
+  proof sizes_add_up(@places, old @places, sizes)
+}
+
+// Gives each of these dice one more face.
+fn Hands.deal_round(edit self, dice: [Size]) {
+  proved require is_rising(dice), every die in dice { die < @places.size }
+  claim @places.size == (old @places).size and every die, hand in old @places {
+    if dice.has(die) { @places[die].size == hand.size + 1 } else { @places[die] == hand }
+  }
+
+  claim (old @sides).is_prefix_of(@sides) and @sides.size == (old @sides).size + dice.size
+  claim every i, die in dice {
+    @sides[(old @sides).size + i] == Side { die, face: (old @places)[die].size }
+  }
+
+  for done, die in dice {
+    invariant @places.size == (old @places).size and every other, hand in old @places {
+      if dice[..done].has(other) {
+        @places[other].size == hand.size + 1
+      } else {
+        @places[other] == hand
+      }
+    }
+
+    invariant (old @sides).is_prefix_of(@sides) and @sides.size == (old @sides).size + done
+    invariant every i in 0..done {
+      @sides[(old @sides).size + i] == Side { die: dice[i], face: (old @places)[dice[i]].size }
+    }
+
+    @give_next(die)
+  }
+}
+
+spec fn is_rising(dice: [Size]) -> Bool {
+  every j in 0..dice.size {
+    every i in 0..j { dice[i] < dice[j] }
   }
 }
 

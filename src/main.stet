@@ -18,6 +18,31 @@ import ./throws { simulate_throws }
 data Loaded { dice: Dice, contents: List<u8> }
 
 fn main() -> u8 {
+  // The search is asked for what the user wanted, and only it can report too few faces.
+  claim before Dice.with_more(given, order) {
+    any cli.read<Options>(_, _, _, _, _) returned options {
+      order == options.order()
+        and if options.load is none {
+          given.die_count() == 0
+            and given.set.width == options.width()
+            and given.set.spacing == options.spacing()
+        }
+    }
+  }
+
+  claim before report.describe_shortage(shortage, _, _, _, _) { Dice.with_more failed shortage }
+
+  // The dice that were loaded are printed and saved as they were.
+  claim before print_results(dice, _) {
+    every load_set(_) returned file {
+      if file is some(loaded) { dice.keeps(loaded.dice) }
+    }
+  }
+
+  // The set is saved only after it has been printed, and a run that has saved it exits with 0.
+  claim before save_set(_, saved, _) { print_results(dice: saved) returned _ }
+  claim if save_set returned _ { result == 0 }
+
   options = cli.read<Options>("glass-dice") catch e { return cli.report(e) }
   if options.read is some(file) {
     loaded = load_set(file.path()) else return 2
@@ -97,6 +122,10 @@ fn save_set(path: Path, dice: Dice, expected: [u8]?) {
 
 // Answers each line of standard input before it waits for the next, and returns the exit code.
 fn answer_readings(take dice: Dice) -> u8 {
+  claim before report.describe_reading(known, seen, reading) {
+    known == dice and reading == known.read(seen)
+  }
+
   reader = Reader.new(dice)
   var input = io.stdin(), exit_code: u8 = 0
   loop {

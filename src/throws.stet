@@ -77,7 +77,7 @@ const max_shares = 64
 
 // Each throw has a generator of its own, so a seed gives the same tally on any number of cores.
 pub fn simulate_throws(dice: Dice, dirt: Dirt, count: Int, seed: u64) -> Tally {
-  require count >= 0
+  require count >= 0, dice.die_count() >= 1
   claim result.size() == count
   claim result.is_honest(dice.set.spacing)
 

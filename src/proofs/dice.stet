@@ -1,0 +1,29 @@
+// What it means for given faces to be too close.
+part of dice
+
+spec fn are_too_close(drawn: [List<Dots>], a: Side, b: Side, width: Width, spacing: Int) -> Bool {
+  a.die < drawn.size
+    and a.face < drawn[a.die].size
+    and b.die < drawn.size
+    and b.face < drawn[b.die].size
+    and is_too_close(drawn[a.die][a.face], drawn[b.die][b.face], a == b, width, spacing)
+}
+
+spec fn is_too_close(a: Dots, b: Dots, is_one_face: Bool, width: Width, spacing: Int) -> Bool {
+  if is_one_face {
+    not is_unlike_own_forms(a, width, spacing)
+  } else {
+    any p in 0..8 { distance(b, orient(a, width, p)) < spacing }
+  }
+}
+
+proof fn near_form_is_too_close(
+  face: Forms,
+  p: Orientation,
+  dots: Dots,
+  width: Width,
+  spacing: Int,
+) {
+  require grid.is_face(face, width), distance(dots, face[p]) < spacing
+  claim is_too_close(face[0], dots, false, width, spacing) by { cases p }
+}

@@ -1,0 +1,78 @@
+// Why a face that's close to a reading is always filed where the reader looks.
+part of reader
+
+// Whether a face that lies in this orientation is close, and has no wrong dot in this share.
+spec fn Reader.is_in(self, share: Share, seen: Dots, orientation: Orientation) -> Bool {
+  any face in @dice.set.faces {
+    distance(seen, face[orientation]) <= tolerance(@dice.set.spacing)
+      and orient(seen, @dice.set.width, undoing(orientation)) & share.cells == face[0] & share.cells
+  }
+}
+
+proof fn no_bit_is_shared(a: u64, b: u64) {
+  require every k in 0..64 { not (has_bit(a, k) and has_bit(b, k)) }
+  claim a & b == 0 by bits
+}
+
+proof fn no_close_face_is_missed(reader: Reader, seen: Dots) {
+  spec set = reader.dice.set
+
+  require fits(seen, set.width)
+  require every share in reader.shares {
+    every p in 0..8 { not reader.is_in(share, seen, p) }
+  }
+
+  claim not grid.is_near(seen, set.faces, tolerance(set.spacing))
+
+  prove every face in set.faces {
+    every p in 0..8 { distance(seen, face[p]) > tolerance(set.spacing) }
+  } by {
+    turning_back_keeps_distance(seen, face, p, set.width)
+    some_share_is_clean(orient(seen, set.width, undoing(p)), face[0], reader.shares)
+  }
+}
+
+proof fn turning_back_keeps_distance(seen: Dots, face: Forms, p: Orientation, width: Width) {
+  require fits(seen, width), grid.is_face(face, width)
+  claim distance(orient(seen, width, undoing(p)), face[0]) == distance(seen, face[p])
+
+  prove grid.relative(undoing(p), 0) == p by { cases p }
+
+  grid.turned_together(seen, undoing(p), face[0], 0, width)
+}
+
+proof fn some_share_is_clean(a: Dots, b: Dots, shares: [Share]) {
+  require are_apart(shares)
+  claim if distance(a, b) < shares.size {
+    any share in shares { a & share.cells == b & share.cells }
+  }
+
+  if distance(a, b) < shares.size {
+    some_share_is_empty(a ^ b, shares)
+    prove every share in shares {
+      ((a ^ b) & share.cells == 0) == (a & share.cells == b & share.cells)
+    }
+  }
+}
+
+// Each share that has a wrong dot uses one up.
+proof fn some_share_is_empty(wrong: Dots, shares: [Share]) {
+  require are_apart(shares), wrong.count_ones() < shares.size
+  decreases shares.size
+  claim any share in shares { wrong & share.cells == 0 }
+
+  spec (others, last) = (shares[..shares.size - 1], shares[shares.size - 1].cells)
+  if wrong & last != 0 {
+    clearing_a_share(wrong, last, 0)
+    some_share_is_empty(wrong & ~last, others)
+    prove every share in others { (wrong & ~last) & share.cells == wrong & share.cells } by {
+      clearing_a_share(wrong, last, share.cells)
+    }
+  }
+}
+
+proof fn clearing_a_share(wrong: Dots, cells: Dots, other: Dots) {
+  require wrong & cells != 0, other & cells == 0
+  claim (wrong & ~cells).count_ones() < wrong.count_ones() by bits
+  claim (wrong & ~cells) & other == wrong & other by bits
+}
