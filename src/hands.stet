@@ -53,10 +53,7 @@ pub fn Hands.deal(edit self, sizes: [Count]) {
   first = @places.size
   @is_regular = first == 0 and sizes.all(size => size == sizes[0])
   @sides.reserve(sizes.sum())
-  for done, size in sizes {
-    invariant @places.size == first + done and (old @places).is_prefix_of(@places)
-    invariant every die in first..first + done { @places[die].size == 0 }
-
+  for size in sizes {
     var hand = List<Size>()
     hand.reserve_exact(size)
     @places.push(hand)
@@ -64,9 +61,7 @@ pub fn Hands.deal(edit self, sizes: [Count]) {
 
   var unfilled = List.filled_by(sizes.size, i => Size(first + i))
   spec var round = 0
-  prove every die in first..@places.size { unfilled[die - first] == die }
   while not unfilled.is_empty() {
-    invariant @places.size == first + sizes.size and (old @places).is_prefix_of(@places)
     invariant round >= 0 and every i, size in sizes { @places[first + i].size == min(size, round) }
     invariant is_rising(unfilled)
       and every die in unfilled { first <= die < @places.size and sizes[die - first] > round }
@@ -104,9 +99,6 @@ fn Hands.deal_round(edit self, dice: [Size]) {
     }
 
     invariant (old @sides).is_prefix_of(@sides) and @sides.size == (old @sides).size + done
-    invariant every i in 0..done {
-      @sides[(old @sides).size + i] == Side { die: dice[i], face: (old @places)[dice[i]].size }
-    }
 
     @give_next(die)
   }

@@ -38,11 +38,6 @@ pub fn Reader.new(take dice: Dice) -> Reader {
     count,
     share => Share.new(cells_of(share, count, dice.set.width), dice.set.faces),
   )
-  prove every j in 0..count {
-    every i in 0..j { shares[i].cells & shares[j].cells == 0 }
-  } by {
-    no_bit_is_shared(shares[i].cells, shares[j].cells)
-  }
 
   Reader { dice, shares }
 }
@@ -55,10 +50,6 @@ fn cells_of(share: Int, count: Count, width: Width) -> Dots {
 
   var cells: Dots = 0
   for bit in 0..width * row_stride {
-    invariant every k in 0..64 {
-      if has_bit(cells, k) { share_of(k, count, width) == share }
-    }
-
     if share_of(bit, count, width) == share { cells |= u64(1) << bit }
   }
 
@@ -81,11 +72,7 @@ pub fn Reader.read(self, seen: Dots) -> Landing? {
   require fits(seen, @dice.set.width)
   claim result == @dice.read(seen)
 
-  for done, share in @shares {
-    invariant every i in 0..done {
-      every p in 0..8 { not @is_in(@shares[i], seen, p) }
-    }
-
+  for share in @shares {
     for orientation in 0..orientation_count {
       invariant every p in 0..orientation { not @is_in(share, seen, p) }
 

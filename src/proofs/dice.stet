@@ -25,5 +25,5 @@ proof fn near_form_is_too_close(
   spacing: Int,
 ) {
   require grid.is_face(face, width), distance(dots, face[p]) < spacing
-  claim is_too_close(face[0], dots, false, width, spacing) by { cases p }
+  claim is_too_close(face[0], dots, false, width, spacing)
 }

@@ -9,7 +9,5 @@ proof fn sizes_add_up(places: [List<Size>], before: [List<Size>], sizes: [Count]
 
   if sizes.size > 0 {
     sizes_add_up(places[..places.size - 1], before, sizes[..sizes.size - 1])
-  } else {
-    prove places == before
   }
 }

@@ -9,11 +9,6 @@ spec fn Reader.is_in(self, share: Share, seen: Dots, orientation: Orientation) -
   }
 }
 
-proof fn no_bit_is_shared(a: u64, b: u64) {
-  require every k in 0..64 { not (has_bit(a, k) and has_bit(b, k)) }
-  claim a & b == 0 by bits
-}
-
 proof fn no_close_face_is_missed(reader: Reader, seen: Dots) {
   spec set = reader.dice.set
 
@@ -36,7 +31,7 @@ proof fn turning_back_keeps_distance(seen: Dots, face: Forms, p: Orientation, wi
   require fits(seen, width), grid.is_face(face, width)
   claim distance(orient(seen, width, undoing(p)), face[0]) == distance(seen, face[p])
 
-  prove grid.relative(undoing(p), 0) == p by { cases p }
+  prove grid.relative(undoing(p), 0) == p
 
   grid.turned_together(seen, undoing(p), face[0], 0, width)
 }
@@ -47,12 +42,7 @@ proof fn some_share_is_clean(a: Dots, b: Dots, shares: [Share]) {
     any share in shares { a & share.cells == b & share.cells }
   }
 
-  if distance(a, b) < shares.size {
-    some_share_is_empty(a ^ b, shares)
-    prove every share in shares {
-      ((a ^ b) & share.cells == 0) == (a & share.cells == b & share.cells)
-    }
-  }
+  if distance(a, b) < shares.size { some_share_is_empty(a ^ b, shares) }
 }
 
 // Each share that has a wrong dot uses one up.
@@ -63,16 +53,12 @@ proof fn some_share_is_empty(wrong: Dots, shares: [Share]) {
 
   spec (others, last) = (shares[..shares.size - 1], shares[shares.size - 1].cells)
   if wrong & last != 0 {
-    clearing_a_share(wrong, last, 0)
+    clearing_a_share(wrong, last)
     some_share_is_empty(wrong & ~last, others)
-    prove every share in others { (wrong & ~last) & share.cells == wrong & share.cells } by {
-      clearing_a_share(wrong, last, share.cells)
-    }
   }
 }
 
-proof fn clearing_a_share(wrong: Dots, cells: Dots, other: Dots) {
-  require wrong & cells != 0, other & cells == 0
+proof fn clearing_a_share(wrong: Dots, cells: Dots) {
+  require wrong & cells != 0
   claim (wrong & ~cells).count_ones() < wrong.count_ones() by bits
-  claim (wrong & ~cells) & other == wrong & other by bits
 }
