@@ -4,7 +4,11 @@ orientation from underneath, even with crumbs in the way.
 
 It walks through the dot grids in order, and keeps each one that differs in enough places from every
 turn and mirror image of those already kept, and of itself. Then it deals the faces out to dice,
-draws them, and reports how simulated dirty throws were read.
+draws them, and reports how simulated dirty throws were read. A set can be saved, added to later,
+and used to answer real readings.
+
+The table is taken to know where a die's cells are. One that sees only dots could misplace the grid,
+and a reading that's a whole cell off may give another face.
 
 ## Running it
 
@@ -12,17 +16,27 @@ draws them, and reports how simulated dirty throws were read.
     tmp/main
     tmp/main --grid 6 --distance 13 --crumbs 10 --svg dice.svg
     tmp/main --dice 2 --faces 20 --distance 8 --throws 0
+    tmp/main --add 6,6 --save set.txt
+    tmp/main --load set.txt --add 4,20 --save set.txt
+    tmp/main --read set.txt < readings.txt
 
 | Option | Default | Meaning |
 |-|-|-|
 | `--grid` | 5 | Cells along each side of a face, from 3 to 6 |
 | `--distance` | 7 | The fewest places in which any two faces may differ |
 | `--dice`, `--faces` | 5, 6 | How many dice, and how many faces on each |
+| `--add 4,6,20` | | Designs dice with these numbers of faces, after any that were loaded |
 | `--throws` | 100000 | How many throws to simulate, or 0 for none |
 | `--crumbs` | 4 | The percentage of empty cells that gain a dot |
 | `--smudges` | 4 | The percentage of dots that are hidden |
 | `--seed` | 1 | The same seed gives the same throws |
 | `--svg FILE` | | Also draws the dice in FILE, which may be a pipe, for printing |
+| `--load FILE` | | Starts from the dice in FILE, with its grid and distance |
+| `--save FILE` | | Also writes the set to FILE, which may be the loaded one |
+| `--read FILE` | | Only answers readings from standard input, for the set in FILE |
+
+`--dice` and `--faces` can't go with `--load` or `--add`, nor `--grid` and `--distance` with `--load`.
+`--read` takes no other option.
 
 With no options, the output includes:
 
@@ -49,9 +63,33 @@ With no options, the output includes:
 A *mistaken turn* is the right face in the wrong orientation. A *mistaken face* is another face, of
 that die or another one.
 
-It exits with 1 if the search yields too few faces, with 2 for a wrong option, and with 3 if it
-couldn't write its output. Five six-sided dice can have a distance of up to 4 on a grid of 4 by 4,
-8 on 5 by 5, and 14 on 6 by 6.
+It exits with 1 if the search yields too few faces, with 2 for a wrong option, a set that can't be
+loaded or a bad reading, and with 3 if it couldn't write its output or a file. Five six-sided dice
+can have a distance of up to 4 on a grid of 4 by 4, 8 on 5 by 5, and 14 on 6 by 6.
+
+## A set's file
+
+    grid 4 distance 4
+    #.#./#.../..../.... .###/.#../#.../....
+    ...#/##../..../.... #.##/..#./#.../.... ..##/#..#/#.../....
+
+Each die has a line, with its faces in order. A face is its upright rows from the top, with `#` for a
+dot and `.` for none. A handmade file may have its faces in any order or orientation, and blank
+lines, extra spaces and Windows line endings are ignored. A file is refused if it has no dice, a
+malformed line or faces that are too close.
+
+Adding dice never changes the ones that are there. The walk starts again from the first grid, and
+keeps each that fits beside all the faces so far. `--save` replaces its file whole, once everything
+else has succeeded.
+
+## Readings
+With `--read`, each line of standard input is written like a face, and gets one answer at once:
+
+| Answer | Meaning |
+|-|-|
+| `die 5 face 2 mirrored yes turn 90 wrong 1` | That face, mirrored left to right or not and then turned clockwise, differs from the reading in that many cells |
+| `refused` | No face is less than half the distance away |
+| `bad reading` | The line isn't a face of this grid. It carries on, and exits with 2 at the end |
 
 ## Speed
 A grid is one 64-bit word. The search sieves 262,144 of them at a time (src/sieve.stet), and looks up
@@ -78,21 +116,31 @@ Four million grids still take at most about 5 s, and so does all of 5 by 5. Only
 - At distances 1 and 2, each face takes about 300 bytes. All of 5 by 5 needs up to 1.2 GB, and the
   billions of faces of 6 by 6 won't fit in memory.
 
-## What's proved
-These hold for every grid, distance, number of dice and seed. They're about the tuned code itself,
-and nothing is checked again as it runs.
+Loading 2,000 six-sided dice and adding one takes about 0.1 s on 6 by 6 at distance 7. Adding walks
+the grids again, so for a huge set it can take as long as designing it did, or twice that. Readings
+have an index of their own (src/reader.stet), and 100,000 of them take about 0.4 s.
 
-- Any two faces are at least the chosen distance apart, however they're turned or mirrored, and so is
-  each face from its own turned and mirrored forms. So no face is dealt twice. The bit tricks really
-  do turn and mirror a grid.
-- The search passes over no grid that fits: each face is the first grid that could be kept beside the
-  faces before it. If it yields too few, no grid at all could join them.
-- Dealing fails exactly when there are too few faces. The dice that are printed and thrown have the
-  grid, the distance and the numbers of dice and faces that were asked for, and their faces are the
-  search's.
+## What's proved
+These hold for every grid, distance, set of dice and seed. They're about the tuned code itself. A
+loaded set's distances are checked as it's loaded, and nothing else is checked again as it runs.
+
+- Any two faces in a set, loaded or new, are at least its distance apart, however they're turned or
+  mirrored, and so is each face from its own turned and mirrored forms. No face is dealt twice. The
+  bit tricks really do turn and mirror a grid.
+- The search passes over no grid that fits: each new face is the first grid that could be kept beside
+  the loaded faces and the new ones before it. "Too few faces" is only reported if no grid at all
+  could join them.
+- A new set has the grid, the distance and the sizes of dice that were asked for. Added dice have the
+  sizes that were asked for, and the search's faces are dealt round them in turn.
+- Once a file's text has been read as faces, the dice have just those faces, in that order and that
+  way up. They're refused as too close only if the faces that are named are.
+- Adding changes no loaded die's number, faces, order of faces or way up, and the dice that are saved
+  are the ones that were printed. Saving is only tried once the output has been written, and a run
+  whose save succeeds exits with 0.
 - A reading with fewer wrong dots than half the distance gives the right die, face and orientation.
   A reading is only ever mistaken if it has more than half.
-- The reader answers exactly when a face is less than half the distance from what it saw.
+- The reader answers exactly when a face is less than half the distance from what it saw. The index
+  that `--read` uses gives the same answers.
 - A batch of throws is counted as if the reader had read each one: once, in the row for its wrong
   dots. It's right exactly when die, face and orientation all match, refused exactly when the reader
   has no answer, and a mistaken face exactly when the die or the face is wrong.
@@ -106,15 +154,20 @@ which the build checks. The lemmas are in src/proofs/.
 ## What's only tested
 - That the batches roll the right throws, each of them once, and that a whole run keeps the rows and
   the split into refused and mistaken that its batches counted. The counts are compared with those
-  from making, reading and judging each throw singly, at distances from 1 to 10 and at 13.
+  from making, reading and judging each throw singly, at distances from 1 to 10 and at 13, and for
+  dice of different sizes.
 - That `grid.distance`, the one line that the claims and the code both measure by, counts the cells
   that differ.
 - The odds of each landing, and of crumbs and smudges.
 - That a run finishes, and how soon. test/full_size.py tries each grid at each distance from 1 to 21,
   and test/speed.py walks four million grids at distances from 1 to 8.
+- Turning faces into a file's text and back, and the text of readings and their answers. test/sets.py
+  extends sets of 2,000 dice, and checks 100,000 answers for each.
+- That a crash or a failing disk leaves the old file or the new one, and that two runs that add to
+  one file at once don't lose a die.
 - Reading the options, the exit codes, and the text of the report and of "too few faces",
   including the number of grids walked.
 - Both drawings. test/full_size.py reads the faces back from them, and measures their distances again.
 
-The search is also compared with a plain walk that shares none of its code, and with known results
-for 5 by 5 and 6 by 6.
+The search is also compared with a plain walk that shares none of its code, from an empty set and
+beside given faces, and with known results for 5 by 5 and 6 by 6.
