@@ -1,4 +1,3 @@
-import arrays
 import random
 
 test "each lane draws what the library's stream does" (
@@ -17,10 +16,10 @@ test "each lane draws what the library's stream does" (
     }
   }
 
-  below = streams.below(arrays.map(limits, limit => max(limit, 1)), edit margin)
+  var nonzero = limits
+  for edit limit in nonzero { limit = max(limit, 1) }
+  below = streams.below(nonzero, edit margin)
   for k in 0..lanes {
-    if margin[k] != 0 {
-      expect Int(below[k] >> 32) == expected[k].below(max(limits[k], 1))
-    }
+    if margin[k] != 0 { expect Int(below[k] >> 32) == expected[k].below(nonzero[k]) }
   }
 }
