@@ -1,7 +1,9 @@
 # Notes
 
 ## Open questions about the spec
-None.
+- Should the dice after a dropped one keep their numbers? The ticket for `--drop` doesn't say, and its
+  cases only drop the last die. They do keep them, by rule 7, since otherwise a table would give a new
+  answer for a die that's already made. So a set's numbers can have gaps, which its file has to record.
 
 ## Rules that must always hold
 1. Any two faces in a set, old or new, however turned or mirrored, differ in at least its distance's
@@ -14,9 +16,11 @@ None.
 5. The report counts each throw once, and calls it right only if die, face and orientation all are.
 6. If the search yields too few faces, the command says so, and draws no dice.
 7. Saving, loading and adding never change an existing die: its number, its faces, their order or
-   which way up they are.
+   which way up they are. Nor does dropping another die.
 8. `--save` replaces its file whole, and only in a run that exits 0.
 9. A set gives the same drawings and report whether it was just designed or loaded.
+10. A dropped die is in no drawing, throw or saved set of that run.
+11. A run that fails drops nothing from the file.
 
 ## Other rules that a user would notice
 - The walk counts in binary, with the top left cell as the lowest bit, and stops once it has enough
@@ -26,6 +30,9 @@ None.
   none, and doesn't promise that they'll be enough.
 - New faces are dealt round the new dice in turn, like cards, skipping full ones. So changing
   `--dice` changes which die has which, and `--add 6,6` differs from adding 6 twice.
+- New dice are numbered on from the last die that's left, and never fill a gap before it. So a dropped
+  die's number is only used again once no later die is left.
+- A file has to load before a die can be dropped, so `--drop` can't mend faces that are too close.
 - Faces are drawn upright, as they look from outside the die. The reader names the face that's
   against the glass, and not the one on top.
 - A simulated throw picks each die equally often, then each of that die's faces, and then each of
