@@ -6,7 +6,16 @@ import ./grid { Dots, Forms, Orientation, Width, distance, fits, orient }
 import ./hands { Count, Hands, Side }
 import ./search
 
-pub type Dice { pub readonly set: FaceSet, pub readonly hands: Hands }
+pub type Dice {
+  pub readonly set: FaceSet,
+  pub readonly hands: Hands,
+  // What the user calls each die. Dropped dice leave gaps, so it needn't be the die's position.
+  pub readonly numbers: List<Count>,
+}
+  claim @numbers.size == @hands.places.size
+  claim every j in 0..@numbers.size {
+    every i in 0..j { @numbers[i] < @numbers[j] }
+  }
   claim @hands.sides.size == @set.faces.size
   claim every hand in @hands.places { hand.size >= 1 }
 
@@ -31,26 +40,27 @@ pub fn Order.sizes(self) -> List<Count> {
   }
 }
 
-// Which face of which die is against the glass, and how it lies. Dice and faces count from 0.
+// Which face of which die is against the glass, and how it lies. Both are positions, from 0.
 pub data Landing { die: Size, face: Size, orientation: Orientation }
 
 // Both count only new faces.
 pub data TooFewFaces { found: Size, wanted: Int }
 
 // Two faces that break the spacing. If they're the same one, it's too like its own forms.
+// Their dice count from 0, and dropped ones count too.
 pub data TooClose { first: Side, second: Side, spacing: Spacing }
 
 // It has no dice until some are added.
 pub fn Dice.new(width: Width, spacing: Spacing) -> Dice {
   claim result.set.width == width and result.set.spacing == spacing and result.die_count() == 0
 
-  Dice { set: FaceSet.new(width, spacing), hands: Hands.new() }
+  Dice { set: FaceSet.new(width, spacing), hands: Hands.new(), numbers: [] }
 }
 
-// Makes the dice that have these upright faces.
+// Makes the dice that have these upright faces, numbered from 1. An empty list leaves a gap.
 pub fn Dice.of(width: Width, spacing: Spacing, drawn: [List<Dots>]) -> Dice {
   require every faces in drawn {
-    faces.size >= 1 and every dots in faces { fits(dots, width) }
+    every dots in faces { fits(dots, width) }
   }
 
   claim if succeeds {
@@ -63,57 +73,34 @@ pub fn Dice.of(width: Width, spacing: Spacing, drawn: [List<Dots>]) -> Dice {
   }
 
   var dice = Dice.new(width, spacing)
-  for die, faces in drawn {
-    invariant dice.set.width == width and dice.set.spacing == spacing and dice.shows(drawn[..die])
+  for at, faces in drawn {
+    invariant dice.set.width == width and dice.set.spacing == spacing and dice.shows(drawn[..at])
 
-    dice = dice.with_die(faces)
+    if not faces.is_empty() { dice = dice.with_die(drawn, at) }
   }
 
   dice
 }
 
-// Returns these dice, followed by one that has these upright faces.
-fn Dice.with_die(take self, faces: [Dots]) -> Dice {
-  proved require faces.size >= 1, every dots in faces { fits(dots, @set.width) }
-  claim if succeeds {
-    result.keeps(self)
-      and result.die_count() == @die_count() + 1
-      and result.shows_die(@die_count(), faces)
-  }
-
+// Returns these dice, followed by the one that's drawn next.
+fn Dice.with_die(take self, drawn: [List<Dots>], at: Size) -> Dice {
+  proved require at < drawn.size, @shows(drawn[..at])
+  proved require drawn[at].size >= 1, every dots in drawn[at] { fits(dots, @set.width) }
+  claim if succeeds { result.keeps(self) and result.shows(drawn[..at + 1]) }
   claim if fails TooClose { first, second, .. } {
-    second.die == @die_count()
-      and second.face < faces.size
-      and if first.die == second.die {
-        first.face < faces.size
-          and is_too_close(
-            faces[first.face],
-            faces[second.face],
-            first == second,
-            @set.width,
-            @set.spacing,
-          )
-      } else {
-        @has(Landing { die: first.die, face: first.face, orientation: 0 })
-          and is_too_close(
-            @dots(Landing { die: first.die, face: first.face, orientation: 0 }),
-            faces[second.face],
-            false,
-            @set.width,
-            @set.spacing,
-          )
-      }
+    are_too_close(drawn, first, second, @set.width, @set.spacing)
   }
 
-  (die, width, spacing) = (@die_count(), @set.width, @set.spacing)
+  (faces, width, spacing) = (drawn[at][..], @set.width, @set.spacing)
   spec earlier = self
-  var set = take @set, hands = take @hands
+  var set = take @set, hands = take @hands, numbers = take @numbers
+  numbers.push(at + 1)
   hands.add_die(faces.size)
   for face, dots in faces {
     invariant set.extends(earlier.set) and set.faces.size == earlier.set.faces.size + face
     invariant every done in 0..face { set.faces[earlier.set.faces.size + done][0] == faces[done] }
 
-    side = Side { die, face }
+    side = Side { die: at, face }
     if not is_lopsided(dots, width, spacing) {
       fail TooClose { first: side, second: side, spacing }
     }
@@ -125,22 +112,23 @@ fn Dice.with_die(take self, faces: [Dots]) -> Dice {
       first = hands.sides[place]
       proof near_form_is_too_close(set.faces[place], orientation, dots, width, spacing)
       prove hands.places[first.die][first.face] == place
-      prove if first.die == die {
+      prove if first.die == earlier.die_count() {
         first.face < face and set.faces[place][0] == faces[first.face]
       }
 
-      fail TooClose { first, second: side, spacing }
+      fail TooClose { first: Side { ..first, die: numbers[first.die] - 1 }, second: side, spacing }
     }
 
     _ = set.offer(dots, cleared: set.faces.size)
   }
 
-  Dice { set, hands }
+  Dice { set, hands, numbers }
 }
 
-// Whether its dice have just these upright faces, in this order.
+// Whether its dice have just these upright faces, in this order, with a gap for each empty list.
 pub spec fn Dice.shows(self, drawn: [List<Dots>]) -> Bool {
-  @die_count() == drawn.size and every die, faces in drawn { @shows_die(die, faces) }
+  (every die, number in @numbers { number <= drawn.size and @shows_die(die, drawn[number - 1]) })
+    and every at, faces in drawn { faces.is_empty() or @numbers.has(at + 1) }
 }
 
 spec fn Dice.shows_die(self, die: Size, faces: [Dots]) -> Bool {
@@ -155,6 +143,13 @@ pub fn Dice.with_more(take self, order: Order) -> Dice {
     result.keeps(self) and result.sizes() == @sizes() + order.sizes()
   }
 
+  // The new dice are numbered on from the last one.
+  claim if succeeds {
+    every die in @die_count()..result.die_count() {
+      result.numbers[die] == @last_number() + 1 + die - @die_count()
+    }
+  }
+
   claim if succeeds { search.is_greedy(result.set, @set.faces.size) }
 
   // Nobody is told that there are too few faces while some grid could still join them.
@@ -167,19 +162,22 @@ pub fn Dice.with_more(take self, order: Order) -> Dice {
     }
   }
 
-  (had, wanted) = (@set.faces.size, order.face_count())
-  var hands = take @hands
+  (had, wanted, last) = (@set.faces.size, order.face_count(), @last_number())
+  var hands = take @hands, numbers = take @numbers
   set = search.find_more(take @set, wanted)
   found = set.faces.size - had
   if found < wanted { fail TooFewFaces { found, wanted } }
-  hands.deal(order.sizes())
-  Dice { set, hands }
+  sizes = order.sizes()
+  hands.deal(sizes)
+  numbers.append(List.filled_by(sizes.size, i => Count(last + 1 + i)))
+  Dice { set, hands, numbers }
 }
 
 // Whether each earlier die has its number, and its faces in the same order and the same way up.
 pub spec fn Dice.keeps(self, earlier: Dice) -> Bool {
   @set.width == earlier.set.width
     and @set.spacing == earlier.set.spacing
+    and earlier.numbers.is_prefix_of(@numbers)
     and earlier.sizes().is_prefix_of(@sizes())
     and every landing: Landing {
       if earlier.has(landing) { @has(landing) and @dots(landing) == earlier.dots(landing) }
@@ -187,6 +185,11 @@ pub spec fn Dice.keeps(self, earlier: Dice) -> Bool {
 }
 
 pub inline fn Dice.die_count(self) -> Size { @hands.places.size }
+
+// It's 0 if there are no dice.
+pub fn Dice.last_number(self) -> Int {
+  if @numbers.last() is some(number) { number } else { 0 }
+}
 
 pub inline fn Dice.size_of(self, die: Size) -> Size {
   require die < @die_count()

@@ -14,7 +14,7 @@ pub fn draw_dice<E>(dice: Dice, edit out: Text, flush: fn(Str) fails E) {
   rows = List.filled_by(1 << width, pattern => draw_row(u64(pattern), width))
   var faces = List<Dots>()
   for die in 0..dice.die_count() {
-    out.add("\nDie {die + 1}\n")
+    out.add("\nDie {dice.numbers[die]}\n")
     for first in 0..dice.size_of(die) by faces_per_line {
       if first > 0 { out.add("\n") }
       faces.clear()

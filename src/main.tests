@@ -433,6 +433,10 @@ test "a file that can't be loaded is refused, with the reason" with scenarios {
       "die 1 face 2 is too close to die 2 face 1 for a distance of 4",
     ),
     (
+      "grid 4 distance 4\ndropped\n.#.#/.###/####/####\ndropped\n#.../####/.###/####\n",
+      "die 2 face 1 is too close to die 4 face 1 for a distance of 4",
+    ),
+    (
       "{start}#..#/..../..../....\n",
       "die 2 face 1 is too close to its own turned or mirrored forms for a distance of 4",
     ),
@@ -532,5 +536,34 @@ test "a crash or a failing disk never damages a set that's saved where it was lo
   with_tool(() => {
     write_file("set.txt", "grid 3  distance 1\r\n\r\n##./.../...")
     scenarios.check_all_or_nothing("--load set.txt --throws 0 --save set.txt")
+  })
+}
+
+const gapped_file = """
+  grid 4 distance 4
+  #.#./#.../..../.... .###/.#../#.../....
+  dropped
+  ##.#/#.#./..../.... #.../###./#.../.... .#../##.#/#.../....
+
+  """
+
+// Lists the numbers of the dice in a drawing or on a sheet.
+fn labels(drawing: Str) -> List<Int> {
+  drawing.replace("<", " ")
+    .split_text("Die ")
+    .list()[1..]
+    .filter_map(rest => rest.words().first()?.to_int())
+}
+
+test "dice after a gap are drawn, read and saved by their own numbers, and new ones follow them"
+    with scenarios {
+  with_tool(() => {
+    write_file("set.txt", gapped_file)
+    run = run_command("--load set.txt --add 1 --throws 0 --svg dice.svg --save set.txt")
+    expect run.stdout.starts_with("3 dice with 6 faces in all,")
+    expect labels(run.stdout) == [1, 3, 4] and labels(read_file("dice.svg") else "") == [1, 3, 4]
+    expect read_file("set.txt") == gapped_file + "...#/##../..../....\n"
+    expect run_command("--read set.txt", input: "##.#/#.#./..../....")
+      == CommandResult { stdout: "die 3 face 1 mirrored no turn 0 wrong 0\n" }
   })
 }

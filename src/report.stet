@@ -94,12 +94,13 @@ pub fn describe_too_close(faces: TooClose) -> Text {
 
 pub fn describe_reading(dice: Dice, seen: Dots, reading: Landing?) -> Text {
   landing = reading else return "refused"
-  side = Side { die: landing.die, face: landing.face }
+  side = Side { die: dice.numbers[landing.die] - 1, face: landing.face }
   mirrored = if landing.orientation >= 4 { "yes" } else { "no" }
   wrong_dots = grid.distance(seen, dice.dots(landing))
   "{name_of(side)} mirrored {mirrored} turn {90 * (landing.orientation % 4)} wrong {wrong_dots}"
 }
 
+// Here dropped dice count too.
 fn name_of(side: Side) -> Text { "die {side.die + 1} face {side.face + 1}" }
 
 // Has a row for each number of wrong dots that came up.

@@ -1,8 +1,11 @@
 // A set of dice as text. The first line is like `grid 4 distance 4`, and each die follows on a line
 // of its own. A face is its upright rows from the top, as in `#.#./#.../..../....`.
+// The line `dropped` stands in for a die that's gone, so that those after it keep their numbers.
 import ./dice { Dice, Landing }
 import ./faces { Spacing }
 import ./grid { Dots, Width, row_stride }
+
+const gap = "dropped"
 
 // Lines count from 1, and blank ones count too.
 pub type Malformed = no_dice | heading(line: Int) | face(line: Int, number: Int, width: Width)
@@ -24,7 +27,7 @@ pub fn read_set(contents: [u8]) -> Dice {
   }
 
   (width, spacing) = heading else fail Malformed.no_dice
-  if drawn.is_empty() { fail Malformed.no_dice }
+  if drawn.all(faces => faces.is_empty()) { fail Malformed.no_dice }
   Dice.of(width, spacing, drawn)
 }
 
@@ -33,7 +36,9 @@ fn read_heading(words: [[u8]]) -> (Width, Spacing)? {
   (try Width.of(try width.parse_digits(10)), try Spacing.of(try spacing.parse_digits(10)))
 }
 
+// A dropped die has no faces.
 fn read_die(words: [[u8]], width: Width, line_number: Int) -> List<Dots> {
+  if words is [word] and word == gap.bytes { return [] }
   var faces = List<Dots>()
   for i, word in words {
     faces.push(read_face(word, width) else fail Malformed.face(line_number, i + 1, width))
@@ -63,8 +68,10 @@ pub fn read_face(text: [u8], width: Width) -> Dots? {
 }
 
 pub fn write_set(dice: Dice) -> Text {
-  var text = "grid {dice.set.width} distance {dice.set.spacing}\n"
-  for die in 0..dice.die_count() {
+  var text = "grid {dice.set.width} distance {dice.set.spacing}\n", previous = 0
+  for die, number in dice.numbers {
+    for _ in previous + 1..number { text.add("{gap}\n") }
+    previous = number
     for face in 0..dice.size_of(die) {
       if face > 0 { text.push(' ') }
       add_face(edit text, dice.dots(Landing { die, face, orientation: 0 }), dice.set.width)

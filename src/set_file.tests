@@ -54,6 +54,18 @@ test "blank lines, extra spaces, Windows line endings and a byte-order mark are 
 
 test "a file needs a die" {
   expect read_set(each("", " \n\r\n", "grid 4 distance 4\n\n")) fails Malformed.no_dice
+  expect read_set("grid 4 distance 4\ndropped\n") fails Malformed.no_dice
+}
+
+test "a dropped die's line holds its number, unless no die follows it" {
+  text = "grid 3 distance 1\ndropped\n##./.../...\ndropped\ndropped\n..#/#../...\n"
+  dice = read_set(each(text, text + "dropped\n", text.replace("\n", " \r\n\n\t")))
+  expect dice.numbers == [2, 5]
+  expect write_set(dice) == text
+}
+
+test "a dropped die's line has nothing else on it" {
+  expect read_set(handmade + "dropped #.#./#.../..../....") fails Malformed.face(3, 1, 4)
 }
 
 test "a wrong first line is named" {

@@ -11,13 +11,12 @@ const margin = 6
 
 pub fn draw_sheet(dice: Dice) -> Html {
   pitch = face_size(dice.set.width) + margin
-  left = margin + label_width(dice.die_count())
+  left = margin + label_width(dice.last_number())
   var parts = List<Html>()
   for die in 0..dice.die_count() {
     y = margin + die * pitch
-    parts.push(
-      "<text x='{margin}' y='{y + face_size(dice.set.width) / 2 + 1}'>Die {die + 1}</text>\n"
-    )
+    baseline = y + face_size(dice.set.width) / 2 + 1
+    parts.push("<text x='{margin}' y='{baseline}'>Die {dice.numbers[die]}</text>\n")
     for face in 0..dice.size_of(die) {
       dots = dice.dots(Landing { die, face, orientation: 0 })
       parts.push(draw_face(dots, dice.set.width, face + 1, left + face * pitch, y))
@@ -35,7 +34,7 @@ pub fn draw_sheet(dice: Dice) -> Html {
 }
 
 // Returns the room for the last die's label. A digit is less than 3 mm wide.
-fn label_width(die_count: Int) -> Int { 5 + 3 * max("{die_count}".size, 3) }
+fn label_width(last_number: Int) -> Int { 5 + 3 * max("{last_number}".size, 3) }
 
 fn face_size(width: Width) -> Int { (width + 1) * cell }
 

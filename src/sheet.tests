@@ -39,3 +39,10 @@ test "each die's row has its own faces, and the sheet is as wide as the longest"
   expect sheet.split_text("Die ").list()[1..].map(row => row.count("<g ")) == [2, 4, 3]
   expect number_after(sheet, `viewBox="0 0 `) == 20.0 + 4.0 * 26.0
 }
+
+test "a gap has no row, and a label has room for its die's number" {
+  drawn = List.filled(9999, List<Dots>()) + [[0b11]]
+  sheet = draw_sheet(Dice.of(3, 1, drawn)).text()
+  expect sheet.contains("<text x='6' y='15'>Die 10000</text>") and sheet.contains(`height="28mm"`)
+  expect 6.0 + 3.5 * (word_width + 5.0 * digit_width) <= number_after(sheet, "translate(")
+}
