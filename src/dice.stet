@@ -50,6 +50,8 @@ pub data TooFewFaces { found: Size, wanted: Int }
 // Their dice count from 0, and dropped ones count too.
 pub data TooClose { first: Side, second: Side, spacing: Spacing }
 
+pub data NoSuchDie {}
+
 // It has no dice until some are added.
 pub fn Dice.new(width: Width, spacing: Spacing) -> Dice {
   claim result.set.width == width and result.set.spacing == spacing and result.die_count() == 0
@@ -135,6 +137,52 @@ spec fn Dice.shows_die(self, die: Size, faces: [Dots]) -> Bool {
   die < @die_count()
     and @size_of(die) == faces.size
     and every face, dots in faces { @dots(Landing { die, face, orientation: 0 }) == dots }
+}
+
+// Returns all but the die that has this number. Its faces no longer take up room.
+pub fn Dice.without(take self, number: Count) -> Dice {
+  claim fails == not @numbers.has(number)
+  claim if succeeds { result.is_all_but(number, self) }
+
+  if not @numbers.has(number) { fail NoSuchDie {} }
+  var drawn = List.filled(@last_number(), List<Dots>())
+  for die, other in @numbers {
+    if other != number { drawn[other - 1] = @upright_faces(die) }
+  }
+
+  Dice.of(@set.width, @set.spacing, drawn) catch _ { panic("a set's faces are far enough apart") }
+}
+
+fn Dice.upright_faces(self, die: Size) -> List<Dots> {
+  require die < @die_count()
+  claim @shows_die(die, result)
+
+  List.filled_by(@size_of(die), face => @dots(Landing { die, face, orientation: 0 }))
+}
+
+// Whether just the die with this number is gone. Each of the others has its number, and its faces
+// in the same order and the same way up.
+pub spec fn Dice.is_all_but(self, dropped: Count, earlier: Dice) -> Bool {
+  @set.width == earlier.set.width
+    and @set.spacing == earlier.set.spacing
+    and (every number: Count {
+      @numbers.has(number) == (earlier.numbers.has(number) and number != dropped)
+    })
+    and every die, number in @numbers {
+      every was, other in earlier.numbers {
+        if number == other { @has_same_die(die, earlier, was) }
+      }
+    }
+}
+
+spec fn Dice.has_same_die(self, die: Size, earlier: Dice, was: Size) -> Bool {
+  die < @die_count()
+    and was < earlier.die_count()
+    and @size_of(die) == earlier.size_of(was)
+    and every face in 0..@size_of(die) {
+      @dots(Landing { die, face, orientation: 0 })
+        == earlier.dots(Landing { die: was, face, orientation: 0 })
+    }
 }
 
 // Returns these dice, followed by newly designed ones.

@@ -101,3 +101,32 @@ test "given faces are taken as they are, or the first that's too close is named"
     expect dice.dots(Landing { die: side.die, face: side.face, orientation: 0 }) == dots
   }
 }
+
+type Few = Int where 1 <= it <= 5
+type Change = drop(number: Few) | add(size: Few)
+
+test "any run of drops and additions gives the dice that a plain list has" (changes: List<Change>) {
+  var dice = Dice.new(4, 3), listed = List<(Int, List<Dots>)>()
+  for change in [Change.add(2), :add(1), :add(3)] + changes.first_items(6) {
+    match change {
+      :add(size) => {
+        (faces, _) = plain.walk(4, 3, size, listed.flat_map(die => die.1))
+        listed.push(((listed.last().map(die => die.0) else 0) + 1, faces))
+        dice = dice.with_more(:listed([size]))
+      }
+      :drop(number) => if listed.find_where(die => die.0 == number) is some(at) {
+        dice = dice.without(number)
+        for dots in listed.remove(at).1 {
+          expect plain.forms(dots, 4).all(form => dice.read(form) is none)
+        }
+      } else {
+        expect dice.without(number) fails NoSuchDie {}
+      }
+    }
+
+    expect dice.die_count() == listed.size
+    for die, (number, faces) in listed {
+      expect dice.numbers[die] == number and dice.upright_faces(die) == faces
+    }
+  }
+}

@@ -7,7 +7,7 @@ import io
 import system
 import ./dice { Dice, TooClose }
 import ./drawing
-import ./options { Options }
+import ./options { Options, is_drop_repeated }
 import ./reader { Reader }
 import ./report
 import ./set_file
@@ -32,12 +32,23 @@ fn main() -> u8 {
 
   claim before report.describe_shortage(shortage, _, _, _, _) { Dice.with_more failed shortage }
 
-  // The dice that were loaded are printed and saved as they were.
-  claim before print_results(dice, _) {
+  // The dice that were loaded are printed and saved as they were, except for one that's dropped.
+  claim before print_results(dice, options) {
     every load_set(_) returned file {
-      if file is some(loaded) { dice.keeps(loaded.dice) }
+      if file is some(loaded) {
+        match options.drop {
+          none => dice.keeps(loaded.dice)
+          some(number) => any Dice.without(_, _) returned left {
+            left.is_all_but(number, loaded.dice)
+              and dice.keeps(left)
+              and dice.sizes() == left.sizes() + options.order().sizes()
+          }
+        }
+      }
     }
   }
+
+  claim before print_results(_, options) { cli.read<Options>(_, _, _, _, _) returned options }
 
   // The set is saved only after it has been printed, and a run that has saved it exits with 0.
   claim before save_set(_, saved, _) { print_results(dice: saved) returned _ }
@@ -49,14 +60,30 @@ fn main() -> u8 {
     return answer_readings(loaded.dice)
   }
 
+  if is_drop_repeated() {
+    return cli.report(cli.invalid("glass-dice", "--drop can only be given once"))
+  }
+
   if is_one_file(options.svg, options.load) or is_one_file(options.svg, options.save) {
     return cli.report(cli.invalid("glass-dice", "--svg can't name the set's own file"))
   }
 
-  Loaded { dice: given, contents } = if options.load is some(file) {
+  Loaded { dice: whole, contents } = if options.load is some(file) {
     load_set(file.path()) else return 2
   } else {
     Loaded { dice: Dice.new(options.width(), options.spacing()), contents: [] }
+  }
+
+  given = if options.drop is some(number) {
+    whole.without(number) catch _ {
+      return io.report(2, "glass-dice: the set has no die {number}")
+    }
+  } else {
+    whole
+  }
+
+  if given.die_count() == 0 and options.order().face_count() == 0 {
+    return io.report(2, "glass-dice: no dice would be left, and none are being added")
   }
 
   (width, spacing) = (given.set.width, given.set.spacing)

@@ -138,6 +138,11 @@ test "an option that's out of range is refused" with scenarios {
     ("--load set.txt --grid 5", "--grid and --distance can't go with --load"),
     ("--load set.txt --distance 7", "--grid and --distance can't go with --load"),
     ("--load set.txt --svg set.txt", "--svg can't name the set's own file"),
+    ("--drop 1", "--drop needs --load"),
+    ("--drop 1 --add 6", "--drop needs --load"),
+    ("--load set.txt --drop 0", "--drop: must be at least 1"),
+    ("--load set.txt --drop 1 --drop 2", "--drop can only be given once"),
+    ("--load set.txt --drop 1 --drop=1", "--drop can only be given once"),
     ("--add 6 --dice 5", "--dice and --faces can't go with --add"),
     ("--add 6 --faces 6", "--dice and --faces can't go with --add"),
   )
@@ -513,7 +518,7 @@ test "--read refuses every other option that the help lists" with scenarios {
     others = help.lines()
       .filter_map(line => line.words().first())
       .filter(word => word.starts_with("--") and word != "--read")
-    expect others.size == 12
+    expect others.size == 13
     for option in others {
       expect run_command("--read set.txt {option} 4") == CommandResult {
         exit_code: 2,
@@ -565,5 +570,170 @@ test "dice after a gap are drawn, read and saved by their own numbers, and new o
     expect read_file("set.txt") == gapped_file + "...#/##../..../....\n"
     expect run_command("--read set.txt", input: "##.#/#.#./..../....")
       == CommandResult { stdout: "die 3 face 1 mirrored no turn 0 wrong 0\n" }
+  })
+}
+
+const first_two_dice = """
+  2 dice with 6 faces in all, on a grid of 4 by 4.
+  Faces differ in at least 4 places, however they're turned or mirrored.
+  A reading with at most 1 wrong dot is always right.
+
+  Die 1
+    1          2
+    ● · ● ·    · ● ● ●
+    ● · · ·    · ● · ·
+    · · · ·    ● · · ·
+    · · · ·    · · · ·
+
+  Die 2
+    1          2          3          4
+    · · · ●    ● · ● ●    · · ● ●    ● ● ● ·
+    ● ● · ·    · · ● ·    ● · · ●    ● · ● ●
+    · · · ·    ● · · ·    ● · · ·    ● · · ·
+    · · · ·    · · · ·    · · · ·    · · · ·
+
+  """
+
+test "a dropped die isn't drawn, and is refused by the table once the set is saved" with scenarios {
+  with_tool(() => {
+    write_file("set.txt", three_dice_file)
+    shortage = run_command("--load set.txt --drop 3 --add 996 --save set.txt")
+    expect shortage.exit_code == 1 and shortage.stdout == "" and shortage.stderr.contains("too few")
+    drop = "--load set.txt --drop 3 --throws 0"
+    expect run_command(drop) == CommandResult { stdout: first_two_dice }
+    expect read_file("set.txt") == three_dice_file
+
+    readings =
+      ".###/.#../#.../....\n#.#./..##/...#/.###\n##.#/#.#./..../....\n..../...#/#.##/..#.\n"
+    kept = "die 1 face 2 mirrored no turn 0 wrong 0\ndie 2 face 4 mirrored yes turn 90 wrong 1\n"
+    third = "die 3 face 1 mirrored no turn 0 wrong 0\ndie 3 face 3 mirrored no turn 180 wrong 0\n"
+    expect run_command("--read set.txt", input: readings) == CommandResult { stdout: kept + third }
+    expect run_command("{drop} --save set.txt") == CommandResult { stdout: first_two_dice }
+    expect run_command("--read set.txt", input: readings)
+      == CommandResult { stdout: kept + "refused\nrefused\n" }
+  })
+}
+
+const third_die_replaced = """
+  3 dice with 10 faces in all, on a grid of 4 by 4.
+  Walked 485 of 65,536 grids to find them.
+  Faces differ in at least 4 places, however they're turned or mirrored.
+  A reading with at most 1 wrong dot is always right.
+
+  Die 1
+    1          2
+    ● · ● ·    · ● ● ●
+    ● · · ·    · ● · ·
+    · · · ·    ● · · ·
+    · · · ·    · · · ·
+
+  Die 2
+    1          2          3          4
+    · · · ●    ● · ● ●    · · ● ●    ● ● ● ·
+    ● ● · ·    · · ● ·    ● · · ●    ● · ● ●
+    · · · ·    ● · · ·    ● · · ·    ● · · ·
+    · · · ·    · · · ·    · · · ·    · · · ·
+
+  Die 3
+    1          2          3          4
+    ● ● · ●    ● · · ·    · ● · ·    · · ● ·
+    ● · ● ·    ● ● ● ·    ● ● · ●    · ● ● ●
+    · · · ·    ● · · ·    ● · · ·    ● · · ·
+    · · · ·    · · · ·    · · · ·    · · · ·
+
+  """
+
+test "the drop comes before --add, and frees its faces for the walk" with scenarios {
+  changes = each("--add 4 --drop 3", "--drop 3 --add 4")
+  with_tool(() => {
+    write_file("set.txt", three_dice_file)
+    expect run_command("--load set.txt {changes} --throws 0")
+      == CommandResult { stdout: third_die_replaced }
+  })
+}
+
+const only_die_replaced = """
+  1 die of 3 faces, on a grid of 4 by 4.
+  Walked 92 of 65,536 grids to find them.
+  Faces differ in at least 4 places, however they're turned or mirrored.
+  A reading with at most 1 wrong dot is always right.
+
+  Die 1
+    1          2          3
+    ● · ● ·    · · · ●    ● ● · ●
+    ● · · ·    ● ● · ·    ● · ● ·
+    · · · ·    · · · ·    · · · ·
+    · · · ·    · · · ·    · · · ·
+
+  """
+
+test "the only die can be dropped just if another is added" with scenarios {
+  with_tool(() => {
+    one_die = "grid 4 distance 4\n..../..../...#/##.. .#.#/.###/####/####\n"
+    write_file("one.txt", one_die)
+    expect run_command("--load one.txt --drop 1 --save one.txt") == CommandResult {
+      exit_code: 2,
+      stderr: "glass-dice: no dice would be left, and none are being added\n",
+    }
+
+    expect read_file("one.txt") == one_die
+    expect run_command("--load one.txt --drop 1 --add 3 --throws 0")
+      == CommandResult { stdout: only_die_replaced }
+  })
+}
+
+test "a die that the set doesn't have is named" with scenarios {
+  (contents, number) = each((three_dice_file, 4), (gapped_file, 2), (gapped_file, Int.max_value()))
+  with_tool(() => {
+    write_file("set.txt", contents)
+    for others in ["", " --add 1 --save set.txt"] {
+      expect run_command("--load set.txt --drop {number}{others}")
+        == CommandResult { exit_code: 2, stderr: "glass-dice: the set has no die {number}\n" }
+    }
+
+    expect read_file("set.txt") == contents
+  })
+}
+
+test "--drop takes only one whole number" with scenarios {
+  number = each("", "-1", "1.5", "1,2", "two", "99999999999999999999")
+  with_tool(() => {
+    write_file("set.txt", three_dice_file)
+    refusal = run_command("--load set.txt --drop={number}")
+    expect refusal.exit_code == 2 and refusal.stdout == ""
+    expect refusal.stderr.starts_with("glass-dice: --drop")
+  })
+}
+
+test "the dice after a dropped one keep their numbers, and the set loads as it was shown"
+    with scenarios {
+  with_tool(() => {
+    write_file("set.txt", three_dice_file)
+    dirty = "--throws 2000 --crumbs 25"
+    run = run_command("--load set.txt --drop 2 {dirty} --svg a.svg --save set.txt")
+    expect labels(run.stdout) == [1, 3] and read_file("set.txt") == gapped_file
+    expect run_command("--load set.txt {dirty} --svg b.svg") == run
+    expect read_file("a.svg") == read_file("b.svg")
+
+    // The throws are those of a set that never had the die.
+    write_file("two.txt", gapped_file.replace("dropped\n", ""))
+    expect run_command("--load two.txt {dirty}").stdout == run.stdout.replace("Die 3", "Die 2")
+  })
+}
+
+test "--drop goes by a die's number, and new dice follow the last that's left" with scenarios {
+  with_tool(() => {
+    write_file("set.txt", gapped_file)
+    expect labels(run_command("--load set.txt --drop 1 --add 1,1 --throws 0").stdout) == [3, 4, 5]
+    expect labels(run_command("--load set.txt --drop 3 --add 1,1 --throws 0").stdout) == [1, 2, 3]
+  })
+}
+
+test "two runs at once never undo each other's drop or new die" with scenarios {
+  other = each("--drop 1", "--add 1")
+  with_tool(() => {
+    write_file("set.txt", three_dice_file)
+    command = "--load set.txt --throws 0 --save set.txt"
+    scenarios.check_concurrent("{command} --drop 2", "{command} {other}", busy: ["changed"])
   })
 }

@@ -15,6 +15,7 @@ pub data Options {
   dice: Count?,         // how many dice to design (5 by default)
   faces: Count?,        // faces on each die (6 by default)
   add: Sizes?,          // design dice with these numbers of faces, such as 4,6,20
+  drop: Count?,         // take die N out of the loaded set, before any are added
   throws: ThrowCount?,  // how many throws to simulate, or 0 for none (100000 by default)
   crumbs: Percent?,     // the percentage of empty cells that gain a dot (4 by default)
   smudges: Percent?,    // the percentage of dots that are hidden (4 by default)
@@ -29,6 +30,8 @@ pub data Options {
     "--read takes no other option",
     read is none or (crumbs, smudges, add, svg, load, save) is (none, none, none, none, none, none),
     "--read takes no other option",
+    read is none or drop is none, "--read takes no other option",
+    drop is none or load is not none, "--drop needs --load",
     add is none or (dice is none and faces is none), "--dice and --faces can't go with --add",
     load is none or (dice is none and faces is none), "--dice and --faces can't go with --load",
     load is none or (grid is none and distance is none),
@@ -36,7 +39,11 @@ pub data Options {
     (dice else usual_dice).checked_mul(faces else usual_faces) is not none,
     "--dice times --faces is too large to count"
 
-pub Options is cli.Cli { add as "--add N,N,..." }
+pub Options is cli.Cli { add as "--add N,N,...", drop as "--drop N" }
+
+// Any other option may be repeated, and has its last value. A List would catch a second --drop too,
+// but the help would then say that it can be repeated.
+pub fn is_drop_repeated() -> Bool { Env.args().count(word => word.cut('=').0 == "--drop") > 1 }
 
 // These aren't the fields' defaults, since it matters whether an option was given.
 const usual_grid = 5
