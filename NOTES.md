@@ -42,6 +42,7 @@
 - `--svg` replaces the file. Its cells are 4 mm apart, and its dots are 3 mm across.
 - The set is saved last, so a run that fails to save it has already printed its dice. If the disk
   fails just as the new file takes the old one's place, the run exits 3 with either one there, whole.
+  A run that was dropping a die from that file puts the old one back, and warns if that fails too.
 - If `--save` names the loaded file, and something else has changed it since, the run exits 3 and
   leaves it alone. Otherwise another run's new dice would be lost.
 - `--svg` can't name the file of `--load` or `--save`, as the sheet would replace the set: exit 2.

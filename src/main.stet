@@ -107,6 +107,10 @@ fn main() -> u8 {
   if options.save is some(file) {
     expected: [u8]? = if is_one_file(options.load, options.save) { contents } else { none }
     save_set(file.path(), dice, expected) catch e {
+      if options.drop is not none and expected is some(earlier) and e.reason is not :changed {
+        undo_save(file.path(), dice, earlier)
+      }
+
       return io.report(3, "glass-dice: couldn't save the set: {e}")
     }
   }
@@ -140,10 +144,26 @@ fn load_set(path: Path) -> Loaded? {
 // A file that was loaded has to hold what it did then, or another run's new dice would be lost.
 fn save_set(path: Path, dice: Dice, expected: [u8]?) {
   text = set_file.write_set(dice)
-  if expected is none { return io.save_or_print(path, add => add(text)) }
+  earlier = expected else return io.save_or_print(path, add => add(text))
+  replace_file(path, earlier, text)
+}
+
+// A disk can fail after the new file has taken the old one's place, which would lose a dropped die.
+fn undo_save(path: Path, dice: Dice, earlier: [u8]) {
+  text = set_file.write_set(dice)
+  {
+    if io.read(path) != text.bytes { return }
+    replace_file(path, text, earlier)
+  } catch e {
+    io.print_error("glass-dice: the dropped die may be gone from the file: {e}")
+  }
+}
+
+// Fails unless the file holds what's expected.
+fn replace_file(path: Path, expected: [u8], replacement: [u8]) {
   io.update(path, contents => {
     if contents != expected { fail io.error(path, :changed) }
-    copy text.bytes
+    copy replacement
   })
 }
 

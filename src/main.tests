@@ -730,10 +730,48 @@ test "--drop goes by a die's number, and new dice follow the last that's left" w
 }
 
 test "two runs at once never undo each other's drop or new die" with scenarios {
-  other = each("--drop 1", "--add 1")
+  other = each("--drop 1", "--drop 2", "--add 1")
   with_tool(() => {
     write_file("set.txt", three_dice_file)
     command = "--load set.txt --throws 0 --save set.txt"
     scenarios.check_concurrent("{command} --drop 2", "{command} {other}", busy: ["changed"])
+  })
+}
+
+test "a run that fails drops nothing from the file" with scenarios {
+  (arguments, exit_code) = each(("--add 996", 1), ("--drop 1", 2), ("--svg missing/dice.svg", 3))
+  with_tool(() => {
+    write_file("set.txt", three_dice_file)
+    expect run_command("--load set.txt --drop 2 {arguments} --save set.txt").exit_code == exit_code
+    expect read_file("set.txt") == three_dice_file
+  })
+}
+
+test "nor does one whose disk fails at any one step of the save" with scenarios {
+  step = each(0..12)
+  with_tool(() => {
+    write_file("set.txt", three_dice_file)
+    scenarios.main_host().edit_disk(disk => { disk.failing_changes = [step] })
+    exit_code = run_command("--load set.txt --drop 2 --throws 0 --save set.txt").exit_code
+    expect read_file("set.txt") == if exit_code == 0 { gapped_file } else { three_dice_file }
+  })
+}
+
+test "a disk that keeps failing gets a warning just if the die couldn't be put back"
+    with scenarios {
+  syncs = each(0..3)
+  with_tool(() => {
+    write_file("set.txt", three_dice_file)
+    scenarios.main_host().edit_disk(disk => { disk.syncs_before_failure = syncs })
+    run = run_command("--load set.txt --drop 2 --throws 0 --save set.txt")
+    expect run.stderr.contains("the dropped die may be gone")
+      == (run.exit_code != 0 and read_file("set.txt") != three_dice_file)
+  })
+}
+
+test "a crash leaves the set with the old die or with its replacement" with scenarios {
+  with_tool(() => {
+    write_file("set.txt", "grid 3 distance 1\n##./.../...\n")
+    scenarios.check_all_or_nothing("--load set.txt --drop 1 --add 2 --throws 0 --save set.txt")
   })
 }
