@@ -145,12 +145,19 @@ pub fn Dice.without(take self, number: Count) -> Dice {
   claim if succeeds { result.is_all_but(number, self) }
 
   if not @numbers.has(number) { fail NoSuchDie {} }
-  var drawn = List.filled(@last_number(), List<Dots>())
-  for die, other in @numbers {
-    if other != number { drawn[other - 1] = @upright_faces(die) }
-  }
+  (width, spacing) = (@set.width, @set.spacing)
+  var drawn = @into_drawn()
+  drawn[number - 1].clear()
+  Dice.of(width, spacing, drawn) catch _ { panic("a set's faces are far enough apart") }
+}
 
-  Dice.of(@set.width, @set.spacing, drawn) catch _ { panic("a set's faces are far enough apart") }
+// Undoes `Dice.of`. It takes the dice, so that a huge set is freed before it's made again.
+fn Dice.into_drawn(take self) -> List<List<Dots>> {
+  claim @shows(result)
+
+  var drawn = List.filled(@last_number(), List<Dots>())
+  for die, number in @numbers { drawn[number - 1] = @upright_faces(die) }
+  drawn
 }
 
 fn Dice.upright_faces(self, die: Size) -> List<Dots> {

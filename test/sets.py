@@ -1,5 +1,5 @@
 #!/usr/bin/env python3
-"""Saves, extends and reads large sets with the built program, which should take only seconds."""
+"""Saves, extends, drops from and reads large sets with the built program, which should take only seconds."""
 import os
 import random
 import subprocess
@@ -64,6 +64,21 @@ def check_set(width, distance, faces_per_die):
         )
     assert run("--read set.txt", readings) == answers
 
+    # Only the dropped die's readings get another answer.
+    run("--load set.txt --drop 1000 --save set.txt")
+    assert saved_dice() == (heading, extended[:999] + [["dropped"]] + extended[1000:])
+    answers = ["refused" if answer.startswith("die 1000 ") else answer for answer in answers]
+    assert "refused" in answers and run("--read set.txt", readings) == answers
+
+
+def check_drop_makes_room():
+    run("--grid 6 --distance 14 --save set.txt")
+    _, five = saved_dice()
+    assert subprocess.run([PROGRAM, *"--load set.txt --add 12".split()], capture_output=True).returncode == 1
+    run("--load set.txt --drop 5 --add 12 --save set.txt")
+    _, dice = saved_dice()
+    assert dice[:4] == five[:4] and len(dice[4]) == 12
+
 
 def check_answers_at_once():
     """A table waits for each answer before it sends another reading."""
@@ -82,13 +97,15 @@ def check_full_output():
     run("--add 1 --save set.txt")
     before = saved_dice()
     with open("/dev/full", "w") as full:
-        command = [PROGRAM, *"--load set.txt --add 6 --save set.txt".split()]
-        assert subprocess.run(command, stdout=full, stderr=subprocess.DEVNULL).returncode == 3
+        for change in ["--add 6", "--drop 1 --add 6"]:
+            command = [PROGRAM, *f"--load set.txt {change} --save set.txt".split()]
+            assert subprocess.run(command, stdout=full, stderr=subprocess.DEVNULL).returncode == 3
     assert saved_dice() == before
 
 
 check_answers_at_once()
 check_full_output()
+check_drop_makes_room()
 check_set(6, 7, faces_per_die=6)
 check_set(6, 3, faces_per_die=20)
 check_set(5, 1, faces_per_die=100)
