@@ -361,6 +361,34 @@ pub proof fn mistakes_need_heavy_dirt(dice: Dice, landing: Landing, seen: Dots) 
   }
 }
 
+// The table refuses a clean reading of a dropped die, however it lies.
+pub proof fn dropped_die_is_refused(earlier: Dice, left: Dice, landing: Landing) {
+  require earlier.has(landing), left.is_all_but(earlier.numbers[landing.die], earlier)
+  claim left.read(earlier.dots(landing)) is none
+
+  if left.read(earlier.dots(landing)) is some(answer) {
+    spec was = earlier.numbers.find(left.numbers[answer.die]) else 0
+    same_die_lands_alike(left, answer, earlier, was)
+    landings_are_apart(earlier, landing, Landing { ..answer, die: was })
+  }
+}
+
+// Dropping one die never changes what the table says about another.
+pub proof fn other_dice_read_the_same(earlier: Dice, left: Dice, dropped: Count, seen: Dots) {
+  require left.is_all_but(dropped, earlier)
+  claim if earlier.read(seen) is some(was) and earlier.numbers[was.die] != dropped {
+    left.read(seen) is some(now)
+      and left.numbers[now.die] == earlier.numbers[was.die]
+      and now.face == was.face
+      and now.orientation == was.orientation
+  }
+
+  if earlier.read(seen) is some(was) and earlier.numbers[was.die] != dropped {
+    spec die = left.numbers.find(earlier.numbers[was.die]) else 0
+    same_die_lands_alike(left, Landing { ..was, die }, earlier, was.die)
+  }
+}
+
 proof fn no_shortcut(a: Dots, between: Dots, b: Dots) {
   claim distance(a, b) <= distance(between, a) + distance(between, b)
 }

@@ -53,6 +53,7 @@ fn main() -> u8 {
   // The set is saved only after it has been printed, and a run that has saved it exits with 0.
   claim before save_set(_, saved, _) { print_results(dice: saved) returned _ }
   claim if save_set returned _ { result == 0 }
+  claim before undo_save(_, saved, _) { save_set(dice: saved) failed _ }
 
   options = cli.read<Options>("glass-dice") catch e { return cli.report(e) }
   if options.read is some(file) {

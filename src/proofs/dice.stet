@@ -1,4 +1,4 @@
-// What it means for given faces to be too close.
+// What it means for given faces to be too close, and what upright faces decide.
 part of dice
 
 spec fn are_too_close(drawn: [List<Dots>], a: Side, b: Side, width: Width, spacing: Int) -> Bool {
@@ -26,4 +26,21 @@ proof fn near_form_is_too_close(
 ) {
   require grid.is_face(face, width), distance(dots, face[p]) < spacing
   claim is_too_close(face[0], dots, false, width, spacing)
+}
+
+proof fn same_die_lands_alike(dice: Dice, landing: Landing, earlier: Dice, was: Size) {
+  require dice.has(landing), dice.has_same_die(landing.die, earlier, was)
+  require dice.set.width == earlier.set.width
+  claim dice.dots(landing) == earlier.dots(Landing { ..landing, die: was })
+
+  spec face = dice.set.faces[dice.place(landing)]
+  spec other = earlier.set.faces[earlier.place(Landing { ..landing, die: was })]
+  upright_decides_form(face, other, landing.orientation, dice.set.width)
+}
+
+proof fn upright_decides_form(a: Forms, b: Forms, p: Orientation, width: Width) {
+  require grid.is_face(a, width), grid.is_face(b, width), a[0] == b[0]
+  claim a[p] == b[p]
+
+  prove a[0] != b[0] or orient(a[0], width, p) == orient(b[0], width, p) by bits
 }
