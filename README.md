@@ -4,8 +4,8 @@ orientation from underneath, even with crumbs in the way.
 
 It walks through the dot grids in order, and keeps each one that differs in enough places from every
 turn and mirror image of those already kept, and of itself. Then it deals the faces out to dice,
-draws them, and reports how simulated dirty throws were read. A set can be saved, added to later,
-and used to answer real readings.
+draws them, and reports how simulated dirty throws were read. A set can be saved, have dice added or
+dropped later, and be used to answer real readings.
 
 The table is taken to know where a die's cells are. One that sees only dots could misplace the grid,
 and a reading that's a whole cell off may give another face.
@@ -18,6 +18,7 @@ and a reading that's a whole cell off may give another face.
     tmp/main --dice 2 --faces 20 --distance 8 --throws 0
     tmp/main --add 6,6 --save set.txt
     tmp/main --load set.txt --add 4,20 --save set.txt
+    tmp/main --load set.txt --drop 2 --save set.txt
     tmp/main --read set.txt < readings.txt
 
 | Option | Default | Meaning |
@@ -26,6 +27,7 @@ and a reading that's a whole cell off may give another face.
 | `--distance` | 7 | The fewest places in which any two faces may differ |
 | `--dice`, `--faces` | 5, 6 | How many dice, and how many faces on each |
 | `--add 4,6,20` | | Designs dice with these numbers of faces, after any that were loaded |
+| `--drop N` | | Takes die N out of the loaded set, before any are added |
 | `--throws` | 100000 | How many throws to simulate, or 0 for none |
 | `--crumbs` | 4 | The percentage of empty cells that gain a dot |
 | `--smudges` | 4 | The percentage of dots that are hidden |
@@ -36,7 +38,7 @@ and a reading that's a whole cell off may give another face.
 | `--read FILE` | | Only answers readings from standard input, for the set in FILE |
 
 `--dice` and `--faces` can't go with `--load` or `--add`, nor `--grid` and `--distance` with `--load`.
-`--read` takes no other option.
+`--drop` needs `--load`, and can only be given once. `--read` takes no other option.
 
 With no options, the output includes:
 
@@ -64,8 +66,9 @@ A *mistaken turn* is the right face in the wrong orientation. A *mistaken face* 
 that die or another one.
 
 It exits with 1 if the search yields too few faces, with 2 for a wrong option, a set that can't be
-loaded or a bad reading, and with 3 if it couldn't write its output or a file. Five six-sided dice
-can have a distance of up to 4 on a grid of 4 by 4, 8 on 5 by 5, and 14 on 6 by 6.
+loaded, a drop that can't be made or a bad reading, and with 3 if it couldn't write its output or a
+file. Five six-sided dice can have a distance of up to 4 on a grid of 4 by 4, 8 on 5 by 5, and 14 on
+6 by 6.
 
 ## A set's file
 
@@ -81,6 +84,20 @@ malformed line or faces that are too close.
 Adding dice never changes the ones that are there. The walk starts again from the first grid, and
 keeps each that fits beside all the faces so far. `--save` replaces its file whole, once everything
 else has succeeded.
+
+## Dropping a die
+A dropped die isn't drawn, thrown, counted or saved, and its faces are free for `--add`. The set must
+have that die, and at least one die must be left or added. Without `--save`, the file is left alone.
+
+The other dice keep their numbers, so the table's answers for them don't change. In the file, the line
+`dropped` holds the number of a die that's gone. This is the set above after `--drop 1`:
+
+    grid 4 distance 4
+    dropped
+    ...#/##../..../.... #.##/..#./#.../.... ..##/#..#/#.../.... ###./#.##/#.../....
+
+New dice are numbered on from the last die that's left. No `dropped` line is written after that die,
+and in a handmade file one there is ignored.
 
 ## Readings
 With `--read`, each line of standard input is written like a face, and gets one answer at once:
@@ -118,11 +135,13 @@ Four million grids still take at most about 5 s, and so does all of 5 by 5. Only
 
 Loading 2,000 six-sided dice and adding one takes about 0.1 s on 6 by 6 at distance 7. Adding walks
 the grids again, so for a huge set it can take as long as designing it did, or twice that. Readings
-have an index of their own (src/reader.stet), and 100,000 of them take about 0.4 s.
+have an index of their own (src/reader.stet), and 100,000 of them take about 0.4 s. Dropping a die
+takes about as long again as loading the set.
 
 ## What's proved
 These hold for every grid, distance, set of dice and seed. They're about the tuned code itself. A
-loaded set's distances are checked as it's loaded, and nothing else is checked again as it runs.
+loaded set's distances are checked as it's loaded and after a drop, and nothing else is checked again
+as it runs.
 
 - Any two faces in a set, loaded or new, are at least its distance apart, however they're turned or
   mirrored, and so is each face from its own turned and mirrored forms. No face is dealt twice. The
@@ -133,10 +152,15 @@ loaded set's distances are checked as it's loaded, and nothing else is checked a
 - A new set has the grid, the distance and the sizes of dice that were asked for. Added dice have the
   sizes that were asked for, and the search's faces are dealt round them in turn.
 - Once a file's text has been read as faces, the dice have just those faces, in that order and that
-  way up. They're refused as too close only if the faces that are named are.
+  way up, with a gap in their numbers for each dropped die. They're refused as too close only if the
+  faces that are named are.
 - Adding changes no loaded die's number, faces, order of faces or way up, and the dice that are saved
   are the ones that were printed. Saving is only tried once the output has been written, and a run
   whose save succeeds exits with 0.
+- With `--drop`, the dice that are printed and saved are just the other loaded ones, with their numbers
+  and faces as they were, and then the new ones, numbered on from the last that's left.
+- Until a die is added, a clean reading of a dropped die is refused, however it lies. A reading that
+  gave any other die gives the same number, face and orientation after the drop.
 - A reading with fewer wrong dots than half the distance gives the right die, face and orientation.
   A reading is only ever mistaken if it has more than half.
 - The reader answers exactly when a face is less than half the distance from what it saw. The index
@@ -162,9 +186,12 @@ which the build checks. The lemmas are in src/proofs/.
 - That a run finishes, and how soon. test/full_size.py tries each grid at each distance from 1 to 21,
   and test/speed.py walks four million grids at distances from 1 to 8.
 - Turning faces into a file's text and back, and the text of readings and their answers. test/sets.py
-  extends sets of 2,000 dice, and checks 100,000 answers for each.
-- That a crash or a failing disk leaves the old file or the new one, and that two runs that add to
-  one file at once don't lose a die.
+  extends sets of 2,000 dice, and checks 100,000 answers for each, before and after a drop.
+- That drawings, files, answers and messages call each die by its own number.
+- That a crash or a failing disk leaves the old file or the new one, and that two runs that change
+  one file at once don't lose a new die or bring back a dropped one.
+- That a run that fails drops nothing from the file. If the disk fails just after the file has been
+  replaced, the old one is put back. If even that fails, the run warns that the die may be gone.
 - Reading the options, the exit codes, and the text of the report and of "too few faces",
   including the number of grids walked.
 - Both drawings. test/full_size.py reads the faces back from them, and measures their distances again.
