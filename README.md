@@ -143,6 +143,9 @@ These hold for every grid, distance, set of dice and seed. They're about the tun
 loaded set's distances are checked as it's loaded and after a drop, and nothing else is checked again
 as it runs.
 
+The proofs are about dice and counts in memory. Reading and writing options, files, drawings and
+answers is only tested.
+
 - Any two faces in a set, loaded or new, are at least its distance apart, however they're turned or
   mirrored, and so is each face from its own turned and mirrored forms. No face is dealt twice. The
   bit tricks really do turn and mirror a grid.
@@ -151,29 +154,28 @@ as it runs.
   could join them.
 - A new set has the grid, the distance and the sizes of dice that were asked for. Added dice have the
   sizes that were asked for, and the search's faces are dealt round them in turn.
-- Once a file's text has been read as faces, the dice have just those faces, in that order and that
-  way up, with a gap in their numbers for each dropped die. They're refused as too close only if the
-  faces that are named are.
-- Adding changes no loaded die's number, faces, order of faces or way up, and the dice that are saved
-  are the ones that were printed. Saving is only tried once the output has been written, and a run
-  whose save succeeds exits with 0.
-- With `--drop`, the dice that are printed and saved are just the other loaded ones, with their numbers
-  and faces as they were, and then the new ones, numbered on from the last that's left.
+- Dice that are made from a file's faces have just those faces, in that order and that way up, with a
+  gap in their numbers for each dropped die. Faces that are refused as too close really are.
+- Adding changes no loaded die's number, faces, order of faces or way up.
+- `--drop` takes out just the named die. The others keep their numbers and faces, and new dice are
+  numbered on from the last that's left.
+- A run only tries to save once printing has succeeded, and gives both steps the same dice. If the
+  save succeeds, it exits with 0.
 - Until a die is added, a clean reading of a dropped die is refused, however it lies. A reading that
   gave any other die gives the same number, face and orientation after the drop.
-- A reading with fewer wrong dots than half the distance gives the right die, face and orientation.
-  A reading is only ever mistaken if it has more than half.
+- For a die that's in the set, a reading with fewer wrong dots than half the distance gives the right
+  die, face and orientation. It's only ever mistaken if it has more than half. This doesn't cover a
+  dropped die, which may be read as a new die that has taken its room.
 - The reader answers exactly when a face is less than half the distance from what it saw. The index
   that `--read` uses gives the same answers.
-- A batch of throws is counted as if the reader had read each one: once, in the row for its wrong
-  dots. It's right exactly when die, face and orientation all match, refused exactly when the reader
-  has no answer, and a mistaken face exactly when the die or the face is wrong.
+- Throws are made in batches. Within a batch, each throw is counted once, in the row for its wrong
+  dots. It counts as right exactly when the reader would give its die, face and orientation, as refused
+  exactly when the reader has no answer, and as a mistaken face exactly when the die or face is wrong.
 - The counts add up to the number of throws that was asked for. All throws with fewer wrong dots than
   half the distance are counted as right, and no others.
 
-The proofs stop at the faces and the counts, before those become text. They cover runs that finish,
-and don't rule out a panic or a search that never ends. They rely on three tables of bit patterns,
-which the build checks. The lemmas are in src/proofs/.
+The proofs cover runs that finish, and don't rule out a panic or a search that never ends. They rely
+on three tables of bit patterns, which the build checks. The lemmas are in src/proofs/.
 
 ## What's only tested
 - That the batches roll the right throws, each of them once, and that a whole run keeps the rows and
@@ -185,11 +187,13 @@ which the build checks. The lemmas are in src/proofs/.
 - The odds of each landing, and of crumbs and smudges.
 - That a run finishes, and how soon. test/full_size.py tries each grid at each distance from 1 to 21,
   and test/speed.py walks four million grids at distances from 1 to 8.
-- Turning faces into a file's text and back, and the text of readings and their answers. test/sets.py
-  extends sets of 2,000 dice, and checks 100,000 answers for each, before and after a drop.
+- That loading gets a file's grid, its distance and all of its dice, and that saving writes them.
+- That `--read` answers for the set in its file, and the text of readings and their answers.
+  test/sets.py extends sets of 2,000 dice, and checks 100,000 answers for each, before and after a drop.
 - That drawings, files, answers and messages call each die by its own number.
 - That a crash or a failing disk leaves the old file or the new one, and that two runs that change
-  one file at once don't lose a new die or bring back a dropped one.
+  one file at once don't lose a new die or bring back a dropped one. Runs at once are only safe if
+  each gives `--load` and `--save` exactly the same name (bug 1 in REVIEWS.md).
 - That a run that fails drops nothing from the file. If the disk fails just after the file has been
   replaced, the old one is put back. If even that fails, the run warns that the die may be gone.
 - Reading the options, the exit codes, and the text of the report and of "too few faces",
