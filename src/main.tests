@@ -1,7 +1,9 @@
 // These tests run the real main on a simulated machine.
+import file_details
 import server/scenarios {
-  CommandResult, becomes_true, read_file, run_command, start_command, write_file,
+  CommandResult, becomes_true, read_file, remove_file, run_command, start_command, write_file,
 }
+import sim
 
 fn with_tool(scene: fn()) { scenarios.run(main, autostart: false, scene) }
 
@@ -773,5 +775,14 @@ test "a crash leaves the set with the old die or with its replacement" with scen
   with_tool(() => {
     write_file("set.txt", "grid 3 distance 1\n##./.../...\n")
     scenarios.check_all_or_nothing("--load set.txt --drop 1 --add 2 --throws 0 --save set.txt")
+  })
+}
+
+test "two runs at once lose no change when --save names the loaded file by a link" with scenarios {
+  with_tool(() => {
+    write_file("set.txt", three_dice_file)
+    file_details.make_symlink("set.txt", "link.txt")
+    command = "--load set.txt --throws 0 --save link.txt"
+    scenarios.check_concurrent("{command} --drop 2", "{command} --add 4", busy: ["changed"])
   })
 }
