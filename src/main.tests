@@ -1,7 +1,9 @@
 // These tests run the real main on a simulated machine.
 import file_details
+import io
 import server/scenarios {
-  CommandResult, becomes_true, read_file, remove_file, run_command, start_command, write_file,
+  CommandResult, HostProcess, becomes_true, read_file, remove_file, run_command, start_command,
+  write_file,
 }
 import sim
 
@@ -784,5 +786,78 @@ test "two runs at once lose no change when --save names the loaded file by a lin
     file_details.make_symlink("set.txt", "link.txt")
     command = "--load set.txt --throws 0 --save link.txt"
     scenarios.check_concurrent("{command} --drop 2", "{command} --add 4", busy: ["changed"])
+  })
+}
+
+// Once `make_names` has run, each of these leads to set.txt, whether it exists or not.
+const names: List<Text> = [
+  "set.txt", "./set.txt", "/here/set.txt", "sub/../set.txt", "link.txt", "sub/link.txt",
+  "same/set.txt",
+]
+
+fn make_names() {
+  io.make_folders("sub")
+  file_details.make_symlink("set.txt", "link.txt")
+  file_details.make_symlink("../link.txt", "sub/link.txt")
+  file_details.make_symlink(".", "same")
+}
+
+// Chooses each pair that has the plain name on one side.
+fn each_pair_of_names() -> (Text, Text) {
+  name = each(names)
+  if each(true, false) { (name, "set.txt") } else { ("set.txt", name) }
+}
+
+// No run makes this many file operations.
+const operation_limit = 80
+
+// Runs a command once for each of its file operations, and calls `meanwhile` just before that one.
+fn run_interrupted<T: Owned>(
+  arguments: Str,
+  meanwhile: concurrent fn(HostProcess) -> T,
+) -> (CommandResult, T?) {
+  operation = each(1..=operation_limit)
+  tool = start_command(arguments)
+  (exit_code, answer) =
+    sim.pause_at_file_operation(operation, 1s, () => tool.wait_for_exit(1m), _ => meanwhile(tool))
+  if operation == operation_limit { expect answer is none }
+  code = exit_code else panic("the run didn't end")
+  (CommandResult { exit_code: code, stdout: tool.stdout(), stderr: tool.stderr() }, answer)
+}
+
+test "the file has the change of each run that exits 0, however it's named" with scenarios {
+  (load, save) = each_pair_of_names()
+  with_tool(() => {
+    make_names()
+    write_file("set.txt", three_dice_file)
+    (drop, other) = run_interrupted(
+      "--load {load} --drop 2 --throws 0 --save {save}",
+      _ => run_command("--load set.txt --add 1,2 --throws 0 --save set.txt"),
+    )
+
+    add = other else return
+    expect (drop.exit_code, add.exit_code) is (0, 0) | (0, 3) | (3, 0)
+    saved = read_file("set.txt") else ""
+    expect saved.contains("dropped") == (drop.exit_code == 0)
+    expect (saved.lines().size == five_dice_file.lines().size) == (add.exit_code == 0)
+  })
+}
+
+test "a loaded file that has gone by the time of the save isn't made again, however it's named"
+    with scenarios {
+  (load, save) = each_pair_of_names()
+  with_tool(() => {
+    make_names()
+    write_file("set.txt", three_dice_file)
+    command = "--load {load} --drop 2 --throws 0 --svg dice.svg --save {save}"
+    (run, is_removed) = run_interrupted(command, tool => {
+      is_saving = tool.stdout() != ""
+      if not is_saving { remove_file("set.txt") }
+      not is_saving
+    })
+
+    if is_removed != true { return }
+    expect read_file("set.txt") is none
+    expect run.exit_code == if run.stderr.contains("couldn't load") { 2 } else { 3 }
   })
 }
