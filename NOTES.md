@@ -21,6 +21,8 @@
 9. A set gives the same drawings and report whether it was just designed or loaded.
 10. A dropped die is in no drawing, throw or saved set of that run.
 11. A run that fails drops nothing from the file.
+12. No save, whether it succeeds or fails, undoes a change for which another run exited 0, however
+    each names the file.
 
 ## Other rules that a user would notice
 - The walk counts in binary, with the top left cell as the lowest bit, and stops once it has enough
@@ -43,8 +45,10 @@
 - The set is saved last, so a run that fails to save it has already printed its dice. If the disk
   fails just as the new file takes the old one's place, the run exits 3 with either one there, whole.
   A run that was dropping a die from that file puts the old one back, and warns if that fails too.
-- If `--save` names the loaded file, and something else has changed it since, the run exits 3 and
-  leaves it alone. Otherwise another run's new dice would be lost.
+- If `--save` names the loaded file, by any name, and it has changed or gone since, the run exits 3
+  and leaves it so. Otherwise another run's new dice would be lost.
+- A hard link counts as the loaded file, but a save replaces only the name that `--save` gives, so
+  the two names are separate files from then on.
 - `--svg` can't name the file of `--load` or `--save`, as the sheet would replace the set: exit 2.
 - A set's file is checked for malformed lines before its distances, and only the first fault is named.
 - In a set's file and in readings, tabs count as spaces, and a byte-order mark at the start is ignored.

@@ -192,8 +192,7 @@ on three tables of bit patterns, which the build checks. The lemmas are in src/p
   test/sets.py extends sets of 2,000 dice, and checks 100,000 answers for each, before and after a drop.
 - That drawings, files, answers and messages call each die by its own number.
 - That a crash or a failing disk leaves the old file or the new one, and that two runs that change
-  one file at once don't lose a new die or bring back a dropped one. Runs at once are only safe if
-  each gives `--load` and `--save` exactly the same name (bug 1 in REVIEWS.md).
+  one file at once don't lose a new die or bring back a dropped one, however they name it.
 - That a run that fails drops nothing from the file. If the disk fails just after the file has been
   replaced, the old one is put back. If even that fails, the run warns that the die may be gone.
 - Reading the options, the exit codes, and the text of the report and of "too few faces",

@@ -7,6 +7,7 @@ import io
 import system
 import ./dice { Dice, TooClose }
 import ./drawing
+import ./files
 import ./options { Options, is_drop_repeated }
 import ./reader { Reader }
 import ./report
@@ -69,6 +70,9 @@ fn main() -> u8 {
     return cli.report(cli.invalid("glass-dice", "--svg can't name the set's own file"))
   }
 
+  // This is settled before loading, since the file may have changed or gone by the time of the
+  // save.
+  is_saved_in_place = is_one_file(options.load, options.save)
   Loaded { dice: whole, contents } = if options.load is some(file) {
     load_set(file.path()) else return 2
   } else {
@@ -106,7 +110,7 @@ fn main() -> u8 {
 
   // This comes last, so that a run that fails leaves the file as it was.
   if options.save is some(file) {
-    expected: [u8]? = if is_one_file(options.load, options.save) { contents } else { none }
+    expected: [u8]? = if is_saved_in_place { contents } else { none }
     save_set(file.path(), dice, expected) catch e {
       if options.drop is not none and expected is some(earlier) and e.reason is not :changed {
         undo_save(file.path(), dice, earlier)
@@ -119,10 +123,9 @@ fn main() -> u8 {
   0
 }
 
-// A file that can't be looked at is left for the call that reads or writes it to report.
 fn is_one_file(first: cli.File?, second: cli.File?) -> Bool {
   (some(a), some(b)) = (first, second) else return false
-  a.text() == b.text() or (io.is_same_file(a.path(), b.path()) catch _ { false })
+  files.is_one_file(a.path(), b.path())
 }
 
 // If it can't, it tells the user why.
