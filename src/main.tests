@@ -861,3 +861,11 @@ test "a loaded file that has gone by the time of the save isn't made again, howe
     expect run.exit_code == if run.stderr.contains("couldn't load") { 2 } else { 3 }
   })
 }
+
+test "the sheet can't go to a link to the set's new file" with scenarios {
+  with_tool(() => {
+    file_details.make_symlink("new.txt", "link.txt")
+    expect run_command("--throws 0 --svg link.txt --save new.txt").exit_code == 2
+    expect read_file("new.txt") is none
+  })
+}
