@@ -869,3 +869,40 @@ test "the sheet can't go to a link to the set's new file" with scenarios {
     expect read_file("new.txt") is none
   })
 }
+
+const one_file_refusal = CommandResult {
+  exit_code: 2,
+  stderr: "glass-dice: --svg can't name the set's own file (see --help)\n",
+}
+
+test "a run leaves both the sheet and the set, or is refused if they'd share a file"
+    with scenarios {
+  others: List<Text> = ["sub/set.txt", "set.txt.svg"]
+  (svg, save, before) = (each(names + others), each(names), each(none, some("")))
+  with_tool(() => {
+    make_names()
+    if before is some(contents) { write_file("set.txt", contents) }
+    run = run_command("--grid 3 --distance 1 --add 1 --throws 0 --svg {svg} --save {save}")
+    if others.has(svg) {
+      expect run.exit_code == 0 and read_file(svg) == small_sheet
+      expect read_file("set.txt") == "grid 3 distance 1\n##./.../...\n"
+    } else {
+      expect run == one_file_refusal and read_file("set.txt") == before
+    }
+  })
+}
+
+test "the sheet never replaces the loaded file, even as another run saves it" with scenarios {
+  (load, svg) = each_pair_of_names()
+  with_tool(() => {
+    make_names()
+    write_file("set.txt", three_dice_file)
+    (run, other) = run_interrupted(
+      "--load {load} --throws 0 --svg {svg}",
+      _ => run_command("--load set.txt --drop 2 --throws 0 --save set.txt"),
+    )
+
+    expect run == one_file_refusal
+    expect read_file("set.txt") == if other is none { three_dice_file } else { gapped_file }
+  })
+}
