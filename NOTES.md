@@ -23,6 +23,7 @@
 11. A run that fails drops nothing from the file.
 12. No save, whether it succeeds or fails, undoes a change for which another run exited 0, however
     each names the file.
+13. A run that exits 0 has left both the sheet and the set that it was asked for.
 
 ## Other rules that a user would notice
 - The walk counts in binary, with the top left cell as the lowest bit, and stops once it has enough
@@ -49,7 +50,8 @@
   and leaves it so. Otherwise another run's new dice would be lost.
 - A hard link counts as the loaded file, but a save replaces only the name that `--save` gives, so
   the two names are separate files from then on.
-- `--svg` can't name the file of `--load` or `--save`, as the sheet would replace the set: exit 2.
+- `--svg` can't name the file of `--load` or `--save`, by any name and even if it's new, as one
+  would replace the other: exit 2.
 - A set's file is checked for malformed lines before its distances, and only the first fault is named.
 - In a set's file and in readings, tabs count as spaces, and a byte-order mark at the start is ignored.
 - `--read` exits 2 if it can't read standard input, and 3 if it can't write an answer.

@@ -1,4 +1,5 @@
 // The files that the options name.
+import file_details
 import io
 
 // A file that can't be looked at is left for the call that reads or writes it to report.
@@ -11,5 +12,11 @@ pub fn is_one_file(first: Path, second: Path) -> Bool {
 }
 
 fn is_one_place(first: Path, second: Path) -> Bool {
-  io.is_within(first, second) and io.is_within(second, first)
+  (a, b) = (destination(first), destination(second))
+  io.is_within(a, b) and io.is_within(b, a)
+}
+
+// Returns the file that a save would write. `io.is_within` doesn't follow a link to a missing file.
+fn destination(path: Path) -> Path {
+  file_details.resolve_link(path) catch io.Error { reason: :denied, .. } { path }
 }
