@@ -516,17 +516,36 @@ test "each line is answered before the next is sent" with scenarios {
   })
 }
 
+fn listed_options() -> List<Text> {
+  help = run_command("--help").stdout
+  help.lines()
+    .filter_map(line => line.words().first())
+    .filter(word => word.starts_with("--"))
+    .map(word => "{word}")
+}
+
 test "--read refuses every other option that the help lists" with scenarios {
   with_tool(() => {
-    help = run_command("--help").stdout
-    others = help.lines()
-      .filter_map(line => line.words().first())
-      .filter(word => word.starts_with("--") and word != "--read")
+    others = listed_options().filter(option => option != "--read")
     expect others.size == 13
     for option in others {
       expect run_command("--read set.txt {option} 4") == CommandResult {
         exit_code: 2,
         stderr: "glass-dice: --read takes no other option (see --help)\n",
+      }
+    }
+  })
+}
+
+test "every option that the help lists is refused if it's given twice" with scenarios {
+  (first, second) = (each(" 4", "=4"), each(" 4", "=4", " 5", "=5"))
+  with_tool(() => {
+    options = listed_options()
+    expect options.size == 14
+    for option in options {
+      expect run_command("{option}{first} {option}{second}") == CommandResult {
+        exit_code: 2,
+        stderr: "glass-dice: {option} can only be given once (see --help)\n",
       }
     }
   })
