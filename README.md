@@ -38,7 +38,7 @@ and a reading that's a whole cell off may give another face.
 | `--read FILE` | | Only answers readings from standard input, for the set in FILE |
 
 `--dice` and `--faces` can't go with `--load` or `--add`, nor `--grid` and `--distance` with `--load`.
-`--drop` needs `--load`, and can only be given once. `--read` takes no other option.
+`--drop` needs `--load`, and `--read` takes no other option. No option can be given twice.
 
 With no options, the output includes:
 

@@ -8,7 +8,7 @@ import system
 import ./dice { Dice, TooClose }
 import ./drawing
 import ./files
-import ./options { Options, is_drop_repeated }
+import ./options { Options }
 import ./reader { Reader }
 import ./report
 import ./set_file
@@ -56,14 +56,14 @@ fn main() -> u8 {
   claim if save_set returned _ { result == 0 }
   claim before undo_save(_, saved, _) { save_set(dice: saved) failed _ }
 
-  options = cli.read<Options>("glass-dice") catch e { return cli.report(e) }
+  options = cli.read<Options>("glass-dice", reject_repeats: true) catch e {
+    if e.reason is not :repeated { return cli.report(e) }
+    return cli.report(cli.invalid("glass-dice", "{e.name} can only be given once"))
+  }
+
   if options.read is some(file) {
     loaded = load_set(file.path()) else return 2
     return answer_readings(loaded.dice)
-  }
-
-  if is_drop_repeated() {
-    return cli.report(cli.invalid("glass-dice", "--drop can only be given once"))
   }
 
   if is_one_file(options.svg, options.load) or is_one_file(options.svg, options.save) {

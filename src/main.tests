@@ -121,9 +121,9 @@ test "too few faces suggests just the changes that the command would accept" wit
   })
 }
 
-// An option that's given twice has its last value.
 fn is_accepted(option: Str) -> Bool {
-  run_command("--grid 3 --distance 1 --throws 0 {option}").exit_code != 2
+  others = ["--grid 3", "--distance 1"].filter(other => other.cut(' ').0 != option.cut(' ').0)
+  run_command("{others.join(" ")} --throws 0 {option}").exit_code != 2
 }
 
 test "an option that's out of range is refused" with scenarios {

@@ -41,10 +41,6 @@ pub data Options {
 
 pub Options is cli.Cli { add as "--add N,N,...", drop as "--drop N" }
 
-// Any other option may be repeated, and has its last value. A List would catch a second --drop too,
-// but the help would then say that it can be repeated.
-pub fn is_drop_repeated() -> Bool { Env.args().count(word => word.cut('=').0 == "--drop") > 1 }
-
 // These aren't the fields' defaults, since it matters whether an option was given.
 const usual_grid = 5
 const usual_distance = 7
