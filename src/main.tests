@@ -925,3 +925,21 @@ test "the sheet never replaces the loaded file, even as another run saves it" wi
     expect read_file("set.txt") == if other is none { three_dice_file } else { gapped_file }
   })
 }
+
+const other_file = "grid 4 distance 4\n..../..../...#/##.. .#.#/.###/####/####\n"
+
+fn taken_refusal(name: Str) -> CommandResult {
+  reason = "--save would replace \"{name}\", so load it or remove it first"
+  CommandResult { exit_code: 2, stderr: "glass-dice: {reason}\n" }
+}
+
+test "--save is refused for a file that wasn't loaded, and nothing is written" with scenarios {
+  (arguments, contents) =
+    (each("--add 4", "--load other.txt", "--grid 3"), each(three_dice_file, other_file, "\n"))
+  with_tool(() => {
+    write_file("set.txt", contents)
+    write_file("other.txt", other_file)
+    expect run_command("{arguments} --svg dice.svg --save set.txt") == taken_refusal("set.txt")
+    expect read_file("set.txt") == contents and read_file("dice.svg") is none
+  })
+}
