@@ -943,3 +943,70 @@ test "--save is refused for a file that wasn't loaded, and nothing is written" w
     expect read_file("set.txt") == contents and read_file("dice.svg") is none
   })
 }
+
+table SetFile | path: Str {
+  first       | "a.txt"
+  second      | "b.txt"
+  third       | "c.txt"
+}
+
+type Few = Int where 1 <= it <= 3
+data SavingRun { load: SetFile?, drop: Few?, add: Few?, save: SetFile, is_respelled: Bool }
+
+fn SavingRun.arguments(self) -> Text {
+  var words = if @load is some(file) { "--load {file.path}" } else { "--grid 4 --distance 4" }
+  if @load is not none and @drop is some(number) { words.add(" --drop {number}") }
+  if @load is none or @add is not none { words.add(" --add {@add else 1}") }
+  "{words} --throws 0 --save {if @is_respelled { "./" } else { "" }}{@save.path}"
+}
+
+test "a die only leaves a file when a run loads that file and drops it" (runs: List<SavingRun>)
+    with scenarios {
+  with_tool(() => {
+    write_file("a.txt", three_dice_file)
+    write_file("b.txt", "")
+    for run in runs {
+      before = read_file(run.save.path) else ""
+      is_done = run_command(run.arguments()).exit_code == 0
+      after = (read_file(run.save.path) else "").lines()
+
+      // The heading is line 0, so each die's line has its number.
+      for number, line in before.lines() {
+        is_dropped = is_done and run.load == run.save and run.drop == number
+        if line != "dropped" and not is_dropped { expect after.get(number) == line }
+      }
+
+      if before == "" and run.load is none { expect is_done }
+    }
+  })
+}
+
+test "of two runs that save to one free name, one succeeds and the file is its set" with scenarios {
+  (name, before) = (each("set.txt", "link.txt"), each(none, some("")))
+  with_tool(() => {
+    make_names()
+    if before is some(contents) { write_file("set.txt", contents) }
+    write_file("other.txt", other_file)
+    (run, other) = run_interrupted(
+      "--grid 4 --distance 4 --add 2,4,3 --throws 0 --save {name}",
+      _ => run_command("--load other.txt --throws 0 --save set.txt"),
+    )
+
+    expect (run.exit_code == 0) != (other?.exit_code == 0)
+    expect read_file("set.txt") == if run.exit_code == 0 { three_dice_file } else { other_file }
+    if run.exit_code != 0 { expect run == taken_refusal(name) or run.exit_code == 3 }
+  })
+}
+
+test "a disk error at any call lets neither a set nor a sheet replace the dice" with scenarios {
+  (option, name) = (each("--save", "--load set.txt --svg"), each("./set.txt", "link.txt"))
+  call = each(0..operation_limit)
+  with_tool(() => {
+    make_names()
+    write_file("set.txt", three_dice_file)
+    scenarios.main_host().edit_disk(disk => { disk.failing_calls = [call] })
+    expect run_command("--throws 0 {option} {name}").exit_code is 2 | 3
+    scenarios.main_host().edit_disk(disk => { disk.failing_calls = [] })
+    expect read_file("set.txt") == three_dice_file
+  })
+}
