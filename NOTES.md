@@ -24,6 +24,7 @@
 12. No save, whether it succeeds or fails, undoes a change for which another run exited 0, however
     each names the file.
 13. A run that exits 0 has left both the sheet and the set that it was asked for.
+14. A save never takes a die out of a file, unless that run loaded the file and dropped that die.
 
 ## Other rules that a user would notice
 - The walk counts in binary, with the top left cell as the lowest bit, and stops once it has enough
@@ -55,3 +56,6 @@
 - A set's file is checked for malformed lines before its distances, and only the first fault is named.
 - In a set's file and in readings, tabs count as spaces, and a byte-order mark at the start is ignored.
 - `--read` exits 2 if it can't read standard input, and 3 if it can't write an answer.
+- A file that `--save` may not replace is refused after the set has loaded, and before the search.
+  Only a file of no bytes is empty. A set that's piped to `--load` isn't the file that it came from.
+- `--save /dev/fd/3` counts as a stream. If that's a file that isn't empty, the run exits 3 as it saves.

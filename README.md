@@ -34,7 +34,7 @@ and a reading that's a whole cell off may give another face.
 | `--seed` | 1 | The same seed gives the same throws |
 | `--svg FILE` | | Also draws the dice in FILE, which may be a pipe, for printing |
 | `--load FILE` | | Starts from the dice in FILE, with its grid and distance |
-| `--save FILE` | | Also writes the set to FILE, which may be the loaded one |
+| `--save FILE` | | Also writes the set to FILE, which has to be new, empty or the loaded one |
 | `--read FILE` | | Only answers readings from standard input, for the set in FILE |
 
 `--dice` and `--faces` can't go with `--load` or `--add`, nor `--grid` and `--distance` with `--load`.
@@ -66,9 +66,9 @@ A *mistaken turn* is the right face in the wrong orientation. A *mistaken face* 
 that die or another one.
 
 It exits with 1 if the search yields too few faces, with 2 for a wrong option, a set that can't be
-loaded, a drop that can't be made or a bad reading, and with 3 if it couldn't write its output or a
-file. Five six-sided dice can have a distance of up to 4 on a grid of 4 by 4, 8 on 5 by 5, and 14 on
-6 by 6.
+loaded, a drop that can't be made, a file that `--save` may not replace or a bad reading, and with 3
+if it couldn't write its output or a file. Five six-sided dice can have a distance of up to 4 on a
+grid of 4 by 4, 8 on 5 by 5, and 14 on 6 by 6.
 
 ## A set's file
 
@@ -82,8 +82,16 @@ lines, extra spaces and Windows line endings are ignored. A file is refused if i
 malformed line or faces that are too close.
 
 Adding dice never changes the ones that are there. The walk starts again from the first grid, and
-keeps each that fits beside all the faces so far. `--save` replaces its file whole, once everything
-else has succeeded.
+keeps each that fits beside all the faces so far.
+
+## Saving
+`--save` replaces its file whole, once everything else has succeeded. It replaces no file but the one
+that the run loaded, by any name, or an empty one. It can also write to a new name, a pipe, a terminal
+or a standard stream. Any other file is refused with exit 2, so load it or remove it first.
+
+If the loaded file changes or goes during the run, or a file that isn't empty appears at a new name,
+the run exits with 3 and leaves it so. `--svg` can't name the file of `--load` or `--save`, but it
+does replace any other.
 
 ## Dropping a die
 A dropped die isn't drawn, thrown, counted or saved, and its faces are free for `--add`. The set must
@@ -193,6 +201,8 @@ on three tables of bit patterns, which the build checks. The lemmas are in src/p
 - That drawings, files, answers and messages call each die by its own number.
 - That a crash or a failing disk leaves the old file or the new one, and that two runs that change
   one file at once don't lose a new die or bring back a dropped one, however they name it.
+- That `--save` replaces only the loaded file or an empty one, and that the sheet and the set never
+  share a file.
 - That a run that fails drops nothing from the file. If the disk fails just after the file has been
   replaced, the old one is put back. If even that fails, the run warns that the die may be gone.
 - Reading the options, the exit codes, and the text of the report and of "too few faces",

@@ -79,6 +79,11 @@ fn main() -> u8 {
     Loaded { dice: Dice.new(options.width(), options.spacing()), contents: [] }
   }
 
+  if options.save is some(file) and not is_saved_in_place and files.is_taken(file.path()) {
+    name = file.text()
+    return io.report(2, "glass-dice: --save would replace {name}, so load it or remove it first")
+  }
+
   given = if options.drop is some(number) {
     whole.without(number) catch _ {
       return io.report(2, "glass-dice: the set has no die {number}")
@@ -148,7 +153,7 @@ fn load_set(path: Path) -> Loaded? {
 // A file that was loaded has to hold what it did then, or another run's new dice would be lost.
 fn save_set(path: Path, dice: Dice, expected: [u8]?) {
   text = set_file.write_set(dice)
-  earlier = expected else return io.save_or_print(path, add => add(text))
+  earlier = expected else return files.save_unless_taken(path, text)
   replace_file(path, earlier, text)
 }
 

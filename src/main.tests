@@ -225,9 +225,10 @@ const three_dice_file = """
 
   """
 
-test "--save replaces a file with the set, and prints the same" with scenarios {
+test "--save writes the set to a new or empty file, and prints the same" with scenarios {
+  is_new = each(true, false)
   with_tool(() => {
-    write_file("set.txt", "longer than the set".repeat(99))
+    if not is_new { write_file("set.txt", "") }
     expect run_command("--grid 4 --distance 4 --add 2,4,3 --throws 0 --save set.txt")
       == CommandResult { stdout: three_dice }
     expect read_file("set.txt") == three_dice_file
@@ -245,15 +246,16 @@ test "a set that can't be saved exits with 3" with scenarios {
 
 test "a run that fails leaves the set's file as it was" with scenarios {
   (arguments, exit_code) = each(
-    ("--grid 3", 1),
-    ("--grid 7", 2),
+    ("--add 996", 1),
+    ("--add 0", 2),
     ("--svg set.txt", 2),
     ("--svg ./set.txt", 2),
     ("--svg missing/dice.svg", 3),
   )
   with_tool(() => {
     write_file("set.txt", three_dice_file)
-    expect run_command("{arguments} --throws 0 --save set.txt").exit_code == exit_code
+    expect run_command("--load set.txt {arguments} --throws 0 --save set.txt").exit_code
+      == exit_code
     expect read_file("set.txt") == three_dice_file
   })
 }
@@ -261,7 +263,7 @@ test "a run that fails leaves the set's file as it was" with scenarios {
 test "so does a run whose output is lost" with scenarios {
   with_tool(() => {
     write_file("set.txt", three_dice_file)
-    tool = start_command("--throws 0 --save set.txt")
+    tool = start_command("--load set.txt --add 1 --throws 0 --save set.txt")
     tool.close_output()
     expect tool.wait_for_exit(10s) == 3
     expect read_file("set.txt") == three_dice_file
@@ -279,9 +281,11 @@ test "the sheet and the set can't go to one new file" with scenarios {
   })
 }
 
-test "a crash or a failing disk leaves the old set or the new one" with scenarios {
+test "a crash or a failing disk leaves a new or empty file as it was, or with the whole set"
+    with scenarios {
+  is_new = each(true, false)
   with_tool(() => {
-    write_file("set.txt", three_dice_file)
+    if not is_new { write_file("set.txt", "") }
     scenarios.check_all_or_nothing("--grid 3 --distance 1 --add 2 --throws 0 --save set.txt")
   })
 }
@@ -705,6 +709,16 @@ test "the only die can be dropped just if another is added" with scenarios {
   })
 }
 
+test "a drop can be saved to an empty file, and leaves the loaded one alone" with scenarios {
+  with_tool(() => {
+    write_file("set.txt", three_dice_file)
+    write_file("empty.txt", "")
+    run = run_command("--load set.txt --drop 2 --throws 0 --save empty.txt")
+    expect run == run_command("--load set.txt --drop 2 --throws 0") and run.exit_code == 0
+    expect read_file("set.txt") == three_dice_file and read_file("empty.txt") == gapped_file
+  })
+}
+
 test "a die that the set doesn't have is named" with scenarios {
   (contents, number) = each((three_dice_file, 4), (gapped_file, 2), (gapped_file, Int.max_value()))
   with_tool(() => {
@@ -929,7 +943,7 @@ test "the sheet never replaces the loaded file, even as another run saves it" wi
 const other_file = "grid 4 distance 4\n..../..../...#/##.. .#.#/.###/####/####\n"
 
 fn taken_refusal(name: Str) -> CommandResult {
-  reason = "--save would replace \"{name}\", so load it or remove it first"
+  reason = "--save would replace {name}, so load it or remove it first"
   CommandResult { exit_code: 2, stderr: "glass-dice: {reason}\n" }
 }
 

@@ -22,7 +22,7 @@ pub data Options {
   seed: u64?,           // the same seed gives the same throws (1 by default)
   svg: cli.File?,       // also draw the dice in this file, for printing
   load: cli.File?,      // start from the set of dice in this file
-  save: cli.File?,      // also write the set of dice to this file
+  save: cli.File?,      // also write the set here, replacing only the loaded file or an empty one
   read: cli.File?,      // only answer each reading on standard input, for the set in this file
 }
   where read is none

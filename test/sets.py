@@ -15,6 +15,12 @@ def run(arguments, lines=()):
     return done.stdout.splitlines()
 
 
+def start_set(arguments):
+    if os.path.exists("set.txt"):
+        os.remove("set.txt")
+    run(f"{arguments} --save set.txt")
+
+
 def oriented(face, is_mirrored, turns):
     rows = [row[::-1] if is_mirrored else row for row in face.split("/")]
     for _ in range(turns):
@@ -36,7 +42,7 @@ def saved_dice():
 
 
 def check_set(width, distance, faces_per_die):
-    run(f"--grid {width} --distance {distance} --dice 2000 --faces {faces_per_die} --save set.txt")
+    start_set(f"--grid {width} --distance {distance} --dice 2000 --faces {faces_per_die}")
     heading, dice = saved_dice()
     assert heading == f"grid {width} distance {distance}"
 
@@ -72,7 +78,7 @@ def check_set(width, distance, faces_per_die):
 
 
 def check_drop_makes_room():
-    run("--grid 6 --distance 14 --save set.txt")
+    start_set("--grid 6 --distance 14")
     _, five = saved_dice()
     assert subprocess.run([PROGRAM, *"--load set.txt --add 12".split()], capture_output=True).returncode == 1
     run("--load set.txt --drop 5 --add 12 --save set.txt")
@@ -82,7 +88,7 @@ def check_drop_makes_room():
 
 def check_answers_at_once():
     """A table waits for each answer before it sends another reading."""
-    run("--add 1 --save set.txt")
+    start_set("--add 1")
     _, [[face]] = saved_dice()
     command = ["timeout", "20", PROGRAM, "--read", "set.txt"]
     with subprocess.Popen(command, stdin=subprocess.PIPE, stdout=subprocess.PIPE, text=True) as tool:
@@ -94,7 +100,7 @@ def check_answers_at_once():
 
 def check_full_output():
     """The set isn't saved unless all of the output was written."""
-    run("--add 1 --save set.txt")
+    start_set("--add 1")
     before = saved_dice()
     with open("/dev/full", "w") as full:
         for change in ["--add 6", "--drop 1 --add 6"]:
@@ -103,6 +109,30 @@ def check_full_output():
     assert saved_dice() == before
 
 
+def check_save_to_streams():
+    """Pipes and standard streams get the set, even if they lead to a file that isn't empty."""
+    start_set("--add 1")
+    with open("set.txt") as file:
+        saved = file.read()
+    command = [PROGRAM, *"--add 1 --throws 0 --save".split()]
+    printed = subprocess.check_output([*command, "/dev/null"], text=True)
+    assert subprocess.check_output([*command, "/dev/stdout"], text=True) == printed + saved
+
+    os.symlink("/dev/stdout", "output")
+    for name in ["/dev/stdout", "/dev/stderr", "/dev/fd/1", "/proc/self/fd/1", "output"]:
+        with open("log.txt", "w+") as log:
+            print("earlier", file=log, flush=True)
+            subprocess.run([*command, name], stdout=log, stderr=log, check=True)
+            log.seek(0)
+            assert log.read() == "earlier\n" + printed + saved, name
+
+    os.mkfifo("pipe")
+    with open(os.open("pipe", os.O_RDONLY | os.O_NONBLOCK)) as pipe:
+        subprocess.check_output([*command, "pipe"])
+        assert pipe.read() == saved
+
+
+check_save_to_streams()
 check_answers_at_once()
 check_full_output()
 check_drop_makes_room()
