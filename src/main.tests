@@ -1024,3 +1024,39 @@ test "a disk error at any call lets neither a set nor a sheet replace the dice" 
     expect read_file("set.txt") == three_dice_file
   })
 }
+
+const drop_command = "--load set.txt --drop 2 --throws 0 --save set.txt"
+const drop_warning = "the dropped die may be gone"
+
+fn fail_changes(steps: List<Int>) -> List<Int> {
+  scenarios.main_host().edit_disk(disk => replace(edit disk.failing_changes, steps))
+}
+
+test "a run whose save fails doesn't bring back a die that another has dropped" with scenarios {
+  with_tool(() => {
+    write_file("set.txt", three_dice_file)
+    (_, other) = run_interrupted(drop_command, _ => {
+      exit_code = run_command(drop_command).exit_code
+      _ = fail_changes([0])
+      exit_code
+    })
+
+    if other == 0 { expect read_file("set.txt") == gapped_file }
+  })
+}
+
+test "a failed drop warns if another run has added a die to the file without it" with scenarios {
+  with_tool(() => {
+    write_file("set.txt", three_dice_file)
+    (run, is_added) = run_interrupted(drop_command, _ => {
+      if read_file("set.txt") != gapped_file { return false }
+      expect run_command("--load set.txt --add 1 --throws 0 --save set.txt").exit_code == 0
+      scenarios.main_host().edit_disk(disk => { disk.failing_syncs = 1 })
+      true
+    })
+
+    if is_added != true { return }
+    expect read_file("set.txt") == gapped_file + "...#/##../..../....\n"
+    expect run.stderr.contains(drop_warning) == (run.exit_code != 0)
+  })
+}
