@@ -1060,3 +1060,37 @@ test "a failed drop warns if another run has added a die to the file without it"
     expect run.stderr.contains(drop_warning) == (run.exit_code != 0)
   })
 }
+
+test "whichever step of a drop fails, and whenever another run comes, the file matches what they said"
+    with scenarios {
+  set_time_limit(120s)
+  (change, step) = (each("--drop 2", "--drop 1", "--add 1"), each(0..8))
+  with_tool(() => {
+    write_file("set.txt", three_dice_file)
+    _ = fail_changes([step])
+    (drop, started) = run_interrupted(drop_command, _ => {
+      // The error is kept for the first run, unless the second has to wait for it.
+      steps = fail_changes([])
+      tool = start_command("--load ./set.txt {change} --throws 0 --save set.txt")
+      _ = tool.wait_for_exit(100ms)
+      _ = fail_changes(steps)
+      tool
+    })
+
+    other = started else return
+    is_done = other.wait_for_exit(1m) == 0
+    is_warned = (drop.stderr + other.stderr()).contains(drop_warning)
+    saved = (read_file("set.txt") else "").lines()
+    for number in 1..=3 {
+      is_dropped =
+        (number == 2 and drop.exit_code == 0) or (is_done and change == "--drop {number}")
+      if is_dropped {
+        expect saved[number] == "dropped"
+      } else if not (is_warned and (number == 2 or change == "--drop {number}")) {
+        expect saved[number] == three_dice_file.lines()[number]
+      }
+    }
+
+    if is_done and change == "--add 1" { expect saved.size == 5 }
+  })
+}
