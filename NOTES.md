@@ -20,7 +20,7 @@
 8. `--save` replaces its file whole, and only in a run that exits 0.
 9. A set gives the same drawings and report whether it was just designed or loaded.
 10. A dropped die is in no drawing, throw or saved set of that run.
-11. A run that fails drops nothing from the file.
+11. A run that fails drops nothing from the file, or warns that it may have.
 12. No save, whether it succeeds or fails, undoes a change for which another run exited 0, however
     each names the file.
 13. A run that exits 0 has left both the sheet and the set that it was asked for.
@@ -46,7 +46,8 @@
 - `--svg` replaces the file. Its cells are 4 mm apart, and its dots are 3 mm across.
 - The set is saved last, so a run that fails to save it has already printed its dice. If the disk
   fails just as the new file takes the old one's place, the run exits 3 with either one there, whole.
-  A run that was dropping a die from that file puts the old one back, and warns if that fails too.
+  A run that was dropping a die from that file puts the old one back, but only over its own save. It
+  warns if that fails too, or if another run has changed the file since.
 - If `--save` names the loaded file, by any name, and it has changed or gone since, the run exits 3
   and leaves it so. Otherwise another run's new dice would be lost.
 - A hard link counts as the loaded file, but a save replaces only the name that `--save` gives, so

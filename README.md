@@ -93,6 +93,17 @@ If the loaded file changes or goes during the run, or a file that isn't empty ap
 the run exits with 3 and leaves it so. `--svg` can't name the file of `--load` or `--save`, but it
 does replace any other.
 
+If the disk fails just after a drop has replaced the file, the run puts the old file back. If it can't,
+or another run has changed the file since, it warns that the die may be gone.
+
+Runs that save one file take turns, but some timings can't be settled:
+- Other programs don't take turns. A change that one makes in the instant between a run's last look at
+  the file and its replacing it is lost.
+- While a failed drop is waiting to put the old file back, other runs can load the new one. If they
+  leave exactly the same bytes in it, as a repeat of `--drop 5 --add 12` does, the old file is still
+  put back, though they exited 0.
+- On a disk that has no locks, a failed drop can mistake another run's identical save for its own.
+
 ## Dropping a die
 A dropped die isn't drawn, thrown, counted or saved, and its faces are free for `--add`. The set must
 have that die, and at least one die must be left or added. Without `--save`, the file is left alone.
@@ -203,8 +214,8 @@ on three tables of bit patterns, which the build checks. The lemmas are in src/p
   one file at once don't lose a new die or bring back a dropped one, however they name it.
 - That `--save` replaces only the loaded file or an empty one, and that the sheet and the set never
   share a file.
-- That a run that fails drops nothing from the file. If the disk fails just after the file has been
-  replaced, the old one is put back. If even that fails, the run warns that the die may be gone.
+- That a run that fails drops nothing from the file, or warns that it may have, and that it undoes no
+  change of a second run's, within the limits under "Saving".
 - Reading the options, the exit codes, and the text of the report and of "too few faces",
   including the number of grids walked.
 - Both drawings. test/full_size.py reads the faces back from them, and measures their distances again.

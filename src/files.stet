@@ -1,6 +1,8 @@
-// The files that the options name.
+// Tells the options' files apart, and saves the set while other runs may be doing so too.
 import file_details
 import io
+import system { Disk }
+import tasks
 
 // A file that can't be looked at is left for the call that reads or writes it to report.
 pub fn is_one_file(first: Path, second: Path) -> Bool {
@@ -45,4 +47,46 @@ pub fn save_unless_taken(path: Path, contents: [u8]) {
 fn is_stream(path: Path) -> Bool {
   if io.stat(path) is some(stat) and stat.kind is not :file { return true }
   io.stat_no_follow(destination(path))?.kind == :link
+}
+
+// The right to replace one version of a file, held as a lock on it. `io.update` takes turns too,
+// but its turn is over by the time that it fails. It doesn't say whether it had replaced the file,
+// and the contents can't, since another run may have made the same change.
+pub type Turn { file: io.File }
+
+// The lock is on a byte that no set reaches. An flock would hang under
+// `flock set.txt glass-dice …`.
+const turn_offset = 1 << 61
+
+// Fails if the file has gone, or is replaced during the wait.
+pub fn Turn.wait(path: Path) -> Turn {
+  file = io.open_to_write(path, create: false) catch io.Error { reason: :missing, .. } {
+    fail io.error(path, :changed)
+  }
+
+  loop {
+    match Disk.lock(file.handle, turn_offset, 1, :exclusive) {
+      :done | :failed(:unsupported) => break  // A disk that has no locks can still be saved to.
+      :failed(:busy) => if tasks.sleep(1ms) is not :woke { fail file.error(:canceled) }
+      :failed(reason) => fail file.error(reason)
+    }
+  }
+
+  turn = Turn { file }
+  if turn.is_replaced(path) { fail io.error(path, :changed) }
+  turn
+}
+
+// Fails unless the file holds what's expected. After any failure but `:other`, it's as it was.
+pub fn Turn.replace(self, path: Path, expected: [u8], replacement: [u8]) {
+  io.update(path, contents => {
+    if contents != expected { fail io.error(path, :changed) }
+    copy replacement
+  })
+}
+
+// During a turn, no other run can have been the first to replace the file.
+pub fn Turn.is_replaced(self, path: Path) -> Bool {
+  current = io.stat(path) else return true
+  not current.is_same_file(@file.stat())
 }

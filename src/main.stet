@@ -52,9 +52,8 @@ fn main() -> u8 {
   claim before print_results(_, options) { cli.read<Options>(_, _, _, _, _) returned options }
 
   // The set is saved only after it has been printed, and a run that has saved it exits with 0.
-  claim before save_set(_, saved, _) { print_results(dice: saved) returned _ }
+  claim before save_set(_, saved, _, _) { print_results(dice: saved) returned _ }
   claim if save_set returned _ { result == 0 }
-  claim before undo_save(_, saved, _) { save_set(dice: saved) failed _ }
 
   options = cli.read<Options>("glass-dice", reject_repeats: true) catch e {
     if e.reason is not :repeated { return cli.report(e) }
@@ -116,11 +115,7 @@ fn main() -> u8 {
   // This comes last, so that a run that fails leaves the file as it was.
   if options.save is some(file) {
     expected: [u8]? = if is_saved_in_place { contents } else { none }
-    save_set(file.path(), dice, expected) catch e {
-      if options.drop is not none and expected is some(earlier) and e.reason is not :changed {
-        undo_save(file.path(), dice, earlier)
-      }
-
+    save_set(file.path(), dice, expected, is_dropping: options.drop is not none) catch e {
       return io.report(3, "glass-dice: couldn't save the set: {e}")
     }
   }
@@ -151,29 +146,27 @@ fn load_set(path: Path) -> Loaded? {
 }
 
 // A file that was loaded has to hold what it did then, or another run's new dice would be lost.
-fn save_set(path: Path, dice: Dice, expected: [u8]?) {
+fn save_set(path: Path, dice: Dice, expected: [u8]?, is_dropping: Bool) {
+  // Only a save that fails is undone, and it's the same bytes that are swapped back.
+  claim if undo_save called { fails }
+  claim before undo_save(_, _, saved, earlier) { files.Turn.replace(_, _, earlier, saved) failed _ }
+
   text = set_file.write_set(dice)
   earlier = expected else return files.save_unless_taken(path, text)
-  replace_file(path, earlier, text)
-}
-
-// A disk can fail after the new file has taken the old one's place, which would lose a dropped die.
-fn undo_save(path: Path, dice: Dice, earlier: [u8]) {
-  text = set_file.write_set(dice)
-  {
-    if io.read(path) != text.bytes { return }
-    replace_file(path, text, earlier)
-  } catch e {
-    io.print_error("glass-dice: the dropped die may be gone from the file: {e}")
+  turn = files.Turn.wait(path)
+  turn.replace(path, earlier, text) catch e {
+    if is_dropping and e.reason is :other { undo_save(turn, path, text, earlier) }
+    fail e
   }
 }
 
-// Fails unless the file holds what's expected.
-fn replace_file(path: Path, expected: [u8], replacement: [u8]) {
-  io.update(path, contents => {
-    if contents != expected { fail io.error(path, :changed) }
-    copy replacement
-  })
+// A disk can fail after the new file has taken the old one's place, which would lose a dropped die.
+fn undo_save(turn: files.Turn, path: Path, saved: [u8], earlier: [u8]) {
+  {
+    if turn.is_replaced(path) { files.Turn.wait(path).replace(path, saved, earlier) }
+  } catch e {
+    io.print_error("glass-dice: the dropped die may be gone from the file: {e}")
+  }
 }
 
 // Answers each line of standard input before it waits for the next, and returns the exit code.

@@ -1,5 +1,6 @@
 #!/usr/bin/env python3
 """Saves, extends, drops from and reads large sets with the built program, which should take only seconds."""
+import fcntl
 import os
 import random
 import subprocess
@@ -132,7 +133,16 @@ def check_save_to_streams():
         assert pipe.read() == saved
 
 
+def check_save_under_flock():
+    """A script may run the program under `flock set.txt`, so the program mustn't wait for that lock."""
+    start_set("--add 1,1")
+    with open("set.txt") as file:
+        fcntl.flock(file, fcntl.LOCK_EX)
+        run("--load set.txt --drop 1 --save set.txt")
+
+
 check_save_to_streams()
+check_save_under_flock()
 check_answers_at_once()
 check_full_output()
 check_drop_makes_room()
