@@ -1094,3 +1094,18 @@ test "whichever step of a drop fails, and whenever another run comes, the file m
     if is_done and change == "--add 1" { expect saved.size == 5 }
   })
 }
+
+test "a file that another program makes at a new name is left alone, whenever it comes"
+    with scenarios {
+  with_tool(() => {
+    (run, is_made) = run_interrupted("--add 4 --throws 0 --save set.txt", _ => {
+      is_free = read_file("set.txt") is none
+      if is_free { write_file("set.txt", other_file) }
+      is_free
+    })
+
+    if is_made != true { return }
+    expect read_file("set.txt") == other_file
+    expect run == taken_refusal("set.txt") or run.exit_code == 3
+  })
+}
