@@ -98,7 +98,7 @@ or another run has changed the file since, it warns that the die may be gone.
 
 Runs that save one file take turns, but some timings can't be settled:
 - Other programs don't take turns. A change that one makes in the instant between a run's last look at
-  the file and its replacing it is lost.
+  the file and its replacing it is lost. A new name is safe from this, unless it's reached by a link.
 - While a failed drop is waiting to put the old file back, other runs can load the new one. If they
   leave exactly the same bytes in it, as a repeat of `--drop 5 --add 12` does, the old file is still
   put back, though they exited 0.

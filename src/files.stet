@@ -36,10 +36,14 @@ pub fn is_taken(path: Path) -> Bool {
 // Writes to a stream, a new name or an empty file, and fails for any other.
 pub fn save_unless_taken(path: Path, contents: [u8]) {
   if (is_stream(path) catch _ { false }) { return io.save_or_print(path, add => add(contents)) }
-  io.update(path, found => {
-    if found is some(bytes) and not bytes.is_empty() { fail io.error(path, :exists) }
-    copy contents
-  })
+
+  // `io.update` alone would replace a file that another program made at the last instant.
+  io.save_new(path, contents) catch io.Error { reason: :exists, .. } {
+    io.update(path, found => {
+      if found is some(bytes) and not bytes.is_empty() { fail io.error(path, :exists) }
+      copy contents
+    })
+  }
 }
 
 // Returns true for what a save writes in order or refuses, and never replaces. That includes a link
