@@ -4,23 +4,20 @@ import io
 import system { Disk }
 import tasks
 
-// A file that can't be looked at is left for the call that reads or writes it to report.
+// For an output, pass its `destination`, as this doesn't follow a link to a missing file. A file
+// that can't be looked at is left for the call that reads or writes it to report.
 pub fn is_one_file(first: Path, second: Path) -> Bool {
   // Each save puts a new file in the old one's place, so it takes both tests: the places match even
   // while another run saves, and the files match for a hard link or a folder that's mounted twice.
   first.display() == second.display()
-    or (is_one_place(first, second) catch _ { false })
+    or ((io.is_within(first, second) and io.is_within(second, first)) catch _ { false })
     or (io.is_same_file(first, second) catch _ { false })
 }
 
-fn is_one_place(first: Path, second: Path) -> Bool {
-  (a, b) = (destination(first), destination(second))
-  io.is_within(a, b) and io.is_within(b, a)
-}
-
-// Returns the file that a save would write. `io.is_within` doesn't follow a link to a missing file.
-fn destination(path: Path) -> Path {
-  file_details.resolve_link(path) catch io.Error { reason: :denied, .. } { path }
+// Returns the file that a save would write, or the path itself if it's a link that a save wouldn't
+// follow. The limits don't allow this for a file that's only read.
+pub fn destination(output: Path) -> Path {
+  file_details.resolve_link(output) catch _ { output }
 }
 
 // Returns true if a save would replace a file that has something in it. One that can't be looked at
@@ -50,7 +47,8 @@ pub fn save_unless_taken(path: Path, contents: [u8]) {
 // that a save doesn't follow, such as /dev/stdout when the output has been redirected to a file.
 fn is_stream(path: Path) -> Bool {
   if io.stat(path) is some(stat) and stat.kind is not :file { return true }
-  io.stat_no_follow(destination(path))?.kind == :link
+  target = file_details.resolve_link(path) catch io.Error { reason: :denied, .. } { path }
+  io.stat_no_follow(target)?.kind == :link
 }
 
 // The right to replace one version of a file, held as a lock on it. `io.update` takes turns too,

@@ -65,13 +65,14 @@ fn main() -> u8 {
     return answer_readings(loaded.dice)
   }
 
-  if is_one_file(options.svg, options.load) or is_one_file(options.svg, options.save) {
+  (load, svg, save) = (options.load?.path(), destination(options.svg), destination(options.save))
+  if is_one_file(svg, load) or is_one_file(svg, save) {
     return cli.report(cli.invalid("glass-dice", "--svg can't name the set's own file"))
   }
 
   // This is settled before loading, since the file may have changed or gone by the time of the
   // save.
-  is_saved_in_place = is_one_file(options.load, options.save)
+  is_saved_in_place = is_one_file(load, save)
   Loaded { dice: whole, contents } = if options.load is some(file) {
     load_set(file.path()) else return 2
   } else {
@@ -123,9 +124,11 @@ fn main() -> u8 {
   0
 }
 
-fn is_one_file(first: cli.File?, second: cli.File?) -> Bool {
+fn destination(output: cli.File?) -> Path? { files.destination((try output).path()) }
+
+fn is_one_file(first: Path?, second: Path?) -> Bool {
   (some(a), some(b)) = (first, second) else return false
-  files.is_one_file(a.path(), b.path())
+  files.is_one_file(a, b)
 }
 
 // If it can't, it tells the user why.

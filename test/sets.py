@@ -12,7 +12,7 @@ rng = random.Random(1)
 def run(arguments, lines=()):
     command = [PROGRAM, *arguments.split()]
     done = subprocess.run(command, input="\n".join(lines), capture_output=True, encoding="utf-8", timeout=20)
-    assert done.returncode == 0, (arguments, done.returncode, done.stderr)
+    assert done.returncode == 0 and done.stderr == "", (arguments, done.returncode, done.stderr)
     return done.stdout.splitlines()
 
 
@@ -141,6 +141,14 @@ def check_save_under_flock():
         run("--load set.txt --drop 1 --save set.txt")
 
 
+def check_load_through_link():
+    """The program may only read what it loads, and the runtime complains if it tries for more."""
+    start_set("--add 1")
+    os.symlink("set.txt", "link.txt")
+    run("--load link.txt --svg dice.svg --save copy.txt")
+
+
+check_load_through_link()
 check_save_to_streams()
 check_save_under_flock()
 check_answers_at_once()
