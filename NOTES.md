@@ -1,9 +1,9 @@
 # Notes
 
 ## Open questions about the spec
-- Should the dice after a dropped one keep their numbers? The ticket for `--drop` doesn't say, and its
-  cases only drop the last die. They do keep them, by rule 7, since otherwise a table would give a new
-  answer for a die that's already made. So a set's numbers can have gaps, which its file has to record.
+- Should `--svg` refuse a file that holds a set? It can't name the file of `--load` or `--save`, but it
+  replaces any other, so `--svg set.txt` alone still wipes a set. Rules 12 and 14 are taken to be about
+  `--save`, since a sheet is often drawn again over the last one.
 
 ## Rules that must always hold
 1. Any two faces in a set, old or new, however turned or mirrored, differ in at least its distance's

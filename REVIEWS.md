@@ -1,4 +1,5 @@
 # Reviews
+Bugs 1 to 4 have since been fixed. Bug 5 is still open.
 
 ## 2027-01-06, at f0c7eb9
 

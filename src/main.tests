@@ -859,6 +859,7 @@ fn run_interrupted<T: Owned>(
 }
 
 test "the file has the change of each run that exits 0, however it's named" with scenarios {
+  set_time_limit(120s)
   (load, save) = each_pair_of_names()
   with_tool(() => {
     make_names()
