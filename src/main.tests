@@ -450,6 +450,11 @@ test "a file that can't be loaded is refused, with the reason" with scenarios {
       "die 2 face 1 is too close to die 4 face 1 for a distance of 4",
     ),
     (
+      "grid 4 distance 4\ndropped\n#.#./#.../..../.... .###/.#../#.../....\n"
+        + "dropped\n##.#/#.#./..../.... ...#/..##/..##/.#..\n",
+      "die 2 face 2 is too close to die 4 face 2 for a distance of 4",
+    ),
+    (
       "{start}#..#/..../..../....\n",
       "die 2 face 1 is too close to its own turned or mirrored forms for a distance of 4",
     ),
@@ -1108,5 +1113,170 @@ test "a file that another program makes at a new name is left alone, whenever it
     if is_made != true { return }
     expect read_file("set.txt") == other_file
     expect run == taken_refusal("set.txt") or run.exit_code == 3
+  })
+}
+
+const seven_faced_dice = """
+  2 dice of 7 faces, on a grid of 4 by 4.
+  Walked 413 of 65,536 grids to find them.
+  Faces differ in at least 3 places, however they're turned or mirrored.
+  A reading with at most 1 wrong dot is always right.
+
+  Die 1
+    1          2          3          4          5          6
+    ● · ● ·    ● ● · ●    ● ● · ●    · ● ● ●    · ● ● ·    ● · · ·
+    ● · · ·    · ● · ·    ● · ● ·    · ● · ·    · · ● ·    · ● ● ·
+    · · · ·    · · · ·    · · · ·    ● · · ·    ● · · ·    ● · · ·
+    · · · ·    · · · ·    · · · ·    · · · ·    · · · ·    · · · ·
+
+    7
+    ● · · ●
+    · · · ●
+    ● · · ·
+    · · · ·
+
+  Die 2
+    1          2          3          4          5          6
+    · ● ● ●    · · · ●    · · ● ·    ● · ● ●    · · · ●    · ● · ·
+    ● · · ·    ● ● · ·    ● ● ● ·    ● ● · ·    ● · ● ·    ● ● ● ·
+    · · · ·    · · · ·    · · · ·    ● · · ·    ● · · ·    ● · · ·
+    · · · ·    · · · ·    · · · ·    · · · ·    · · · ·    · · · ·
+
+    7
+    · · ● ●
+    ● · · ●
+    ● · · ·
+    · · · ·
+
+  1,000 throws with seed 1. Crumbs lie on 0% of empty cells, and smudges hide 0% of dots.
+
+  wrong dots  throws    right  refused  mistaken turn  mistaken face
+           0   1,000    1,000        0              0              0
+         all   1,000    1,000        0              0              0
+                      100.00%    0.00%          0.00%          0.00%
+
+  """
+
+test "each die's drawing wraps after six faces, and every clean throw is right" with scenarios {
+  with_tool(() => {
+    design = "--grid 4 --distance 3 --dice 2 --faces 7"
+    expect run_command("{design} --throws 1000 --crumbs 0 --smudges 0")
+      == CommandResult { stdout: seven_faced_dice }
+  })
+}
+
+const one_gap_file = """
+  grid 4 distance 4
+  dropped
+  ...#/##../..../.... #.##/..#./#.../.... ..##/#..#/#.../.... ###./#.##/#.../....
+  ##.#/#.#./..../.... #.../###./#.../.... .#../##.#/#.../....
+
+  """
+
+const two_gaps_file = """
+  grid 4 distance 4
+  dropped
+  dropped
+  ##.#/#.#./..../.... #.../###./#.../.... .#../##.#/#.../....
+  #.#./#.../..../....
+  ...#/##../..../.... .###/.#../#.../....
+
+  """
+
+const dice_after_two_gaps = """
+  3 dice with 6 faces in all, on a grid of 4 by 4.
+  Walked 303 of 65,536 grids to find them.
+  Faces differ in at least 4 places, however they're turned or mirrored.
+  A reading with at most 1 wrong dot is always right.
+
+  Die 3
+    1          2          3
+    ● ● · ●    ● · · ·    · ● · ·
+    ● · ● ·    ● ● ● ·    ● ● · ●
+    · · · ·    ● · · ·    ● · · ·
+    · · · ·    · · · ·    · · · ·
+
+  Die 4
+    1
+    ● · ● ·
+    ● · · ·
+    · · · ·
+    · · · ·
+
+  Die 5
+    1          2
+    · · · ●    · ● ● ●
+    ● ● · ·    · ● · ·
+    · · · ·    ● · · ·
+    · · · ·    · · · ·
+
+  """
+
+const readings_after_two_gaps = """
+  ##.#/#.#./..../....
+  .##./##../.#../.#..
+  ..../..../...#/.#.#
+  .##./..#./...#/....
+  ###./#.##/#.../....
+  ...#/##../..../....
+
+  """
+
+const answers_after_two_gaps = """
+  die 3 face 1 mirrored no turn 0 wrong 0
+  die 3 face 3 mirrored yes turn 270 wrong 1
+  die 4 face 1 mirrored no turn 180 wrong 0
+  die 5 face 2 mirrored yes turn 0 wrong 1
+  refused
+  die 5 face 1 mirrored no turn 0 wrong 0
+
+  """
+
+test "a drop beside a gap leaves two, and the dice after them are read by their own numbers"
+    with scenarios {
+  with_tool(() => {
+    write_file("gaps.txt", one_gap_file)
+    expect run_command("--load gaps.txt --drop 2 --add 1,2 --throws 0 --save gaps.txt")
+      == CommandResult { stdout: dice_after_two_gaps }
+    expect read_file("gaps.txt") == two_gaps_file
+    expect run_command("--read gaps.txt", input: readings_after_two_gaps)
+      == CommandResult { stdout: answers_after_two_gaps }
+  })
+}
+
+test "of two refusals, the one that a run comes to first is given" with scenarios {
+  (arguments, message) = each(
+    ("--read set.txt --drop 1", "--read takes no other option (see --help)"),
+    ("--load torn.txt --svg torn.txt", "--svg can't name the set's own file (see --help)"),
+    (
+      "--load torn.txt --save set.txt",
+      "couldn't load the set: line 2: face 1 isn't 4 rows of 4 cells, each # or ., joined by /",
+    ),
+    (
+      "--load set.txt --drop 9 --save other.txt",
+      "--save would replace other.txt, so load it or remove it first",
+    ),
+    ("--load set.txt --drop 9 --add 996", "the set has no die 9"),
+  )
+  with_tool(() => {
+    write_file("torn.txt", "grid 4 distance 4\n#.#./#...\n")
+    write_file("set.txt", three_dice_file)
+    write_file("other.txt", other_file)
+    expect run_command(arguments)
+      == CommandResult { exit_code: 2, stderr: "glass-dice: {message}\n" }
+    expect read_file("set.txt") == three_dice_file and read_file("other.txt") == other_file
+  })
+}
+
+test "a sheet that can't be saved stops a drop before anything is printed" with scenarios {
+  with_tool(() => {
+    write_file("set.txt", three_dice_file)
+    expect run_command("--load set.txt --drop 1 --svg missing/dice.svg --save set.txt")
+      == CommandResult {
+        exit_code: 3,
+        stderr: "glass-dice: couldn't save the sheet: \"missing/dice.svg\": no such file or folder\n",
+      }
+
+    expect read_file("set.txt") == three_dice_file
   })
 }
