@@ -7,16 +7,20 @@ import io
 import system
 import ./dice { Dice, TooClose }
 import ./drawing
-import ./files
+import ./files { Files }
 import ./options { Options }
 import ./reader { Reader }
 import ./report
+import ./saving { Replaceable, save_set }
 import ./set_file
 import ./sheet
 import ./throws { simulate_throws }
 
 // A set, and what its file held.
 data Loaded { dice: Dice, contents: List<u8> }
+
+// The dice that a run begins with, and the file that it may save them over.
+data Start { dice: Dice, replaceable: Replaceable }
 
 fn main() -> u8 {
   // The search is asked for what the user wanted, and only it can report too few faces.
@@ -65,21 +69,13 @@ fn main() -> u8 {
     return answer_readings(loaded.dice)
   }
 
-  (load, svg, save) = (options.load?.path(), destination(options.svg), destination(options.save))
-  if is_one_file(svg, load) or is_one_file(svg, save) {
+  files = Files.of(options)
+  if files.is_sheet_over_set() {
     return cli.report(cli.invalid("glass-dice", "--svg can't name the set's own file"))
   }
 
-  // This is settled before loading, since the file may have changed or gone by the time of the
-  // save.
-  is_saved_in_place = is_one_file(load, save)
-  Loaded { dice: whole, contents } = if options.load is some(file) {
-    load_set(file.path()) else return 2
-  } else {
-    Loaded { dice: Dice.new(options.width(), options.spacing()), contents: [] }
-  }
-
-  if options.save is some(file) and not is_saved_in_place and files.is_taken(file.path()) {
+  Start { dice: whole, replaceable } = start_from(options, files) else return 2
+  if options.save is some(file) and saving.is_taken(file.path(), replaceable) {
     name = file.text()
     return io.report(2, "glass-dice: --save would replace {name}, so load it or remove it first")
   }
@@ -115,8 +111,7 @@ fn main() -> u8 {
 
   // This comes last, so that a run that fails leaves the file as it was.
   if options.save is some(file) {
-    expected: [u8]? = if is_saved_in_place { contents } else { none }
-    save_set(file.path(), dice, expected, is_dropping: options.drop is not none) catch e {
+    save_set(file.path(), dice, replaceable, is_dropping: options.drop is not none) catch e {
       return io.report(3, "glass-dice: couldn't save the set: {e}")
     }
   }
@@ -124,11 +119,17 @@ fn main() -> u8 {
   0
 }
 
-fn destination(output: cli.File?) -> Path? { files.destination((try output).path()) }
+fn start_from(options: Options, files: Files) -> Start? {
+  file = options.load else return Start {
+    dice: Dice.new(options.width(), options.spacing()),
+    replaceable: :empty_file,
+  }
 
-fn is_one_file(first: Path?, second: Path?) -> Bool {
-  (some(a), some(b)) = (first, second) else return false
-  files.is_one_file(a, b)
+  // This is settled before loading, since the file may have changed or gone by the time of the
+  // save.
+  is_saved_in_place = files.is_saved_in_place()
+  Loaded { dice, contents } = try load_set(file.path())
+  Start { dice, replaceable: if is_saved_in_place { :loaded_file(contents) } else { :empty_file } }
 }
 
 // If it can't, it tells the user why.
@@ -145,30 +146,6 @@ fn load_set(path: Path) -> Loaded? {
 
     io.print_error("glass-dice: couldn't load the set: {message}")
     return none
-  }
-}
-
-// A file that was loaded has to hold what it did then, or another run's new dice would be lost.
-fn save_set(path: Path, dice: Dice, expected: [u8]?, is_dropping: Bool) {
-  // Only a save that fails is undone, and it's the same bytes that are swapped back.
-  claim if undo_save called { fails }
-  claim before undo_save(_, _, saved, earlier) { files.Turn.replace(_, _, earlier, saved) failed _ }
-
-  text = set_file.write_set(dice)
-  earlier = expected else return files.save_unless_taken(path, text)
-  turn = files.Turn.wait(path)
-  turn.replace(path, earlier, text) catch e {
-    if is_dropping and e.reason is :other { undo_save(turn, path, text, earlier) }
-    fail e
-  }
-}
-
-// A disk can fail after the new file has taken the old one's place, which would lose a dropped die.
-fn undo_save(turn: files.Turn, path: Path, saved: [u8], earlier: [u8]) {
-  {
-    if turn.is_replaced(path) { files.Turn.wait(path).replace(path, saved, earlier) }
-  } catch e {
-    io.print_error("glass-dice: the dropped die may be gone from the file: {e}")
   }
 }
 
