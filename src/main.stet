@@ -1,13 +1,13 @@
 // glass-dice [OPTIONS]
 //
-// Exits with 1 if the search yields too few faces, 2 for a wrong option or input, and 3 if output
-// was lost.
+// Designs, changes and reads sets of dice. The messages and exit codes are in failure.stet.
 import cli
 import io
-import system
 import ./dice { Dice, TooClose }
 import ./drawing
+import ./failure { Failure }
 import ./files { Files }
+import ./hands { Count }
 import ./options { Options }
 import ./reader { Reader }
 import ./report
@@ -39,15 +39,13 @@ fn main() -> u8 {
 
   // The dice that were loaded are printed and saved as they were, except for one that's dropped.
   claim before print_results(dice, options) {
-    every load_set(_) returned file {
-      if file is some(loaded) {
-        match options.drop {
-          none => dice.keeps(loaded.dice)
-          some(number) => any Dice.without(_, _) returned left {
-            left.is_all_but(number, loaded.dice)
-              and dice.keeps(left)
-              and dice.sizes() == left.sizes() + options.order().sizes()
-          }
+    every load_set(_) returned loaded {
+      match options.drop {
+        none => dice.keeps(loaded.dice)
+        some(number) => any Dice.without(_, _) returned left {
+          left.is_all_but(number, loaded.dice)
+            and dice.keeps(left)
+            and dice.sizes() == left.sizes() + options.order().sizes()
         }
       }
     }
@@ -59,67 +57,40 @@ fn main() -> u8 {
   claim before save_set(_, saved, _, _) { print_results(dice: saved) returned _ }
   claim if save_set returned _ { result == 0 }
 
-  options = cli.read<Options>("glass-dice", reject_repeats: true) catch e {
-    if e.reason is not :repeated { return cli.report(e) }
-    return cli.report(cli.invalid("glass-dice", "{e.name} can only be given once"))
+  run() catch e { e.report() }
+}
+
+fn run() -> u8 {
+  options = cli.read<Options>(failure.program, reject_repeats: true) catch e {
+    fail Failure.command_line(e)
   }
 
-  if options.read is some(file) {
-    loaded = load_set(file.path()) else return 2
-    return answer_readings(loaded.dice)
-  }
-
-  files = Files.of(options)
-  if files.is_sheet_over_set() {
-    return cli.report(cli.invalid("glass-dice", "--svg can't name the set's own file"))
-  }
-
-  Start { dice: whole, replaceable } = start_from(options, files) else return 2
-  if options.save is some(file) and saving.is_taken(file.path(), replaceable) {
-    name = file.text()
-    return io.report(2, "glass-dice: --save would replace {name}, so load it or remove it first")
-  }
-
-  given = if options.drop is some(number) {
-    whole.without(number) catch _ {
-      return io.report(2, "glass-dice: the set has no die {number}")
-    }
-  } else {
-    whole
-  }
-
-  if given.die_count() == 0 and options.order().face_count() == 0 {
-    return io.report(2, "glass-dice: no dice would be left, and none are being added")
-  }
-
-  (width, spacing) = (given.set.width, given.set.spacing)
-  dice = given.with_more(options.order()) catch shortage {
-    is_loaded = options.load is not none
-    message = report.describe_shortage(shortage, width, spacing, options.order(), is_loaded)
-    return io.report(1, "glass-dice: {system.unquoted_line(message)}")
-  }
-
-  if options.svg is some(file) {
-    io.save_or_print(file.path(), add => add(sheet.draw_sheet(dice).text())) catch e {
-      return io.report(3, "glass-dice: couldn't save the sheet: {e}")
-    }
-  }
-
-  print_results(dice, options) catch e {
-    return io.report(3, "glass-dice: the output is incomplete: {e}")
-  }
-
-  // This comes last, so that a run that fails leaves the file as it was.
-  if options.save is some(file) {
-    save_set(file.path(), dice, replaceable, is_dropping: options.drop is not none) catch e {
-      return io.report(3, "glass-dice: couldn't save the set: {e}")
-    }
-  }
-
+  if options.read is some(file) { return answer_readings(load_set(file.path()).dice) }
+  design(options)
   0
 }
 
-fn start_from(options: Options, files: Files) -> Start? {
+// Does every job but --read. The order of the steps decides which refusal wins.
+fn design(options: Options) {
+  Start { dice: whole, replaceable } = start_from(options)
+  if options.save is some(file) and saving.is_taken(file.path(), replaceable) {
+    fail Failure.taken_file(file.text())
+  }
+
+  dice = add_dice(drop_die(whole, options.drop), options)
+  if options.svg is some(file) { save_sheet(file.path(), dice) }
+  print_results(dice, options) catch e { fail Failure.lost_output(e) }
+
+  // This comes last, so that a run that fails leaves the file as it was.
+  if options.save is some(file) {
+    is_dropping = options.drop is not none
+    save_set(file.path(), dice, replaceable, is_dropping) catch e { fail Failure.lost_set(e) }
+  }
+}
+
+fn start_from(options: Options) -> Start {
+  files = Files.of(options)
+  if files.is_sheet_over_set() { fail Failure.sheet_over_set }
   file = options.load else return Start {
     dice: Dice.new(options.width(), options.spacing()),
     replaceable: :empty_file,
@@ -128,24 +99,40 @@ fn start_from(options: Options, files: Files) -> Start? {
   // This is settled before loading, since the file may have changed or gone by the time of the
   // save.
   is_saved_in_place = files.is_saved_in_place()
-  Loaded { dice, contents } = try load_set(file.path())
+  Loaded { dice, contents } = load_set(file.path())
   Start { dice, replaceable: if is_saved_in_place { :loaded_file(contents) } else { :empty_file } }
 }
 
-// If it can't, it tells the user why.
-fn load_set(path: Path) -> Loaded? {
+fn load_set(path: Path) -> Loaded {
   {
     contents = io.reader(path).read_all()
     Loaded { dice: set_file.read_set(contents), contents }
   } catch e {
-    message = match e {
+    fail Failure.unloadable_set(match e {
       io.Error(error) => "{error}"
       set_file.Malformed(fault) => report.describe_malformed(fault)
       TooClose(faces) => report.describe_too_close(faces)
-    }
+    })
+  }
+}
 
-    io.print_error("glass-dice: couldn't load the set: {message}")
-    return none
+fn drop_die(take dice: Dice, drop: Count?) -> Dice {
+  number = drop else return dice
+  dice.without(number) catch _ { fail Failure.no_such_die(number) }
+}
+
+fn add_dice(take given: Dice, options: Options) -> Dice {
+  order = options.order()
+  if given.die_count() == 0 and order.face_count() == 0 { fail Failure.no_dice_left }
+  (width, spacing, is_loaded) = (given.set.width, given.set.spacing, options.load is not none)
+  given.with_more(order) catch shortage {
+    fail Failure.too_few_faces(report.describe_shortage(shortage, width, spacing, order, is_loaded))
+  }
+}
+
+fn save_sheet(path: Path, dice: Dice) {
+  io.save_or_print(path, add => add(sheet.draw_sheet(dice).text())) catch e {
+    fail Failure.lost_sheet(e)
   }
 }
 
@@ -158,22 +145,17 @@ fn answer_readings(take dice: Dice) -> u8 {
   reader = Reader.new(dice)
   var input = io.stdin(), exit_code: u8 = 0
   loop {
-    next = input.read_line() catch e {
-      return io.report(2, "glass-dice: couldn't read the readings: {e}")
-    }
-
+    next = input.read_line() catch e { fail Failure.lost_readings(e) }
     line = next else return exit_code
     answer = match set_file.read_face(line.trim(), reader.dice.set.width) {
       some(seen) => report.describe_reading(reader.dice, seen, reader.read(seen))
       none => {
-        exit_code = 2
+        exit_code = failure.wrong_input
         "bad reading"
       }
     }
 
-    io.write_stdout("{answer}\n") catch e {
-      return io.report(3, "glass-dice: the output is incomplete: {e}")
-    }
+    io.write_stdout("{answer}\n") catch e { fail Failure.lost_output(e) }
   }
 }
 

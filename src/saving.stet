@@ -4,6 +4,7 @@ import io
 import system { Disk }
 import tasks
 import ./dice { Dice }
+import ./failure
 import ./set_file
 
 // The only file that a save may replace. A loaded one has to hold what it did then, or another
@@ -44,7 +45,7 @@ fn undo_save(turn: Turn, saved: [u8], earlier: [u8]) {
   {
     if turn.is_replaced() { Turn.wait(turn.path).replace(saved, earlier) }
   } catch e {
-    io.print_error("glass-dice: the dropped die may be gone from the file: {e}")
+    failure.print_message("the dropped die may be gone from the file: {e}")
   }
 }
 
@@ -98,8 +99,7 @@ fn Turn.wait(path: Path) -> Turn {
 }
 
 // Fails unless the file holds what's expected. After any failure but `:other`, it's as it was.
-// The lock has to be held throughout, or `is_replaced` could mistake another run's save for this
-// one.
+// The turn has to be held throughout, or `is_replaced` could take another run's save for this one.
 fn Turn.replace(self, expected: [u8], replacement: [u8]) {
   io.update(@path, contents => {
     if contents != expected { fail io.error(@path, :changed) }
