@@ -9,6 +9,12 @@ import sim
 
 fn with_tool(scene: fn()) { scenarios.run(main, autostart: false, scene) }
 
+fn refusal(message: Str) -> CommandResult {
+  CommandResult { exit_code: 2, stderr: "glass-dice: {message}\n" }
+}
+
+fn misuse(message: Str) -> CommandResult { refusal("{message} (see --help)") }
+
 const small_design = """
   1 die of 8 faces, on a grid of 3 by 3.
   Walked 30 of 512 grids to find them.
@@ -137,22 +143,30 @@ test "an option that's out of range is refused" with scenarios {
     ("--crumbs 100.5", "--crumbs: must be from 0 to 100"),
     ("--smudges -1", "--smudges: must be from 0 to 100"),
     ("--dice 9223372036854775807", "--dice times --faces is too large to count"),
+    ("--load set.txt --drop 0", "--drop: must be at least 1"),
+  )
+  with_tool(() => { expect run_command(arguments) == misuse(message) })
+}
+
+test "options that don't go together are refused" with scenarios {
+  (arguments, message) = each(
     ("--load set.txt --dice 5", "--dice and --faces can't go with --load"),
     ("--load set.txt --faces 6", "--dice and --faces can't go with --load"),
     ("--load set.txt --grid 5", "--grid and --distance can't go with --load"),
     ("--load set.txt --distance 7", "--grid and --distance can't go with --load"),
-    ("--load set.txt --svg set.txt", "--svg can't name the set's own file"),
     ("--drop 1", "--drop needs --load"),
     ("--drop 1 --add 6", "--drop needs --load"),
-    ("--load set.txt --drop 0", "--drop: must be at least 1"),
-    ("--load set.txt --drop 1 --drop 2", "--drop can only be given once"),
-    ("--load set.txt --drop 1 --drop=1", "--drop can only be given once"),
     ("--add 6 --dice 5", "--dice and --faces can't go with --add"),
     ("--add 6 --faces 6", "--dice and --faces can't go with --add"),
   )
+  with_tool(() => { expect run_command(arguments) == misuse(message) })
+}
+
+test "a second --drop is refused, even for the same die" with scenarios {
+  second = each("--drop 2", "--drop=1")
   with_tool(() => {
-    expect run_command(arguments)
-      == CommandResult { exit_code: 2, stderr: "glass-dice: {message} (see --help)\n" }
+    expect run_command("--load set.txt --drop 1 {second}")
+      == misuse("--drop can only be given once")
   })
 }
 
@@ -211,9 +225,9 @@ test "too few faces for --add doesn't suggest --dice or --faces" with scenarios 
 test "--add takes only numbers of faces" with scenarios {
   sizes = each("", "0", "4,0", "-1", "4,", ",4", "4,,6", "4;6", "six", "9223372036854775807,1")
   with_tool(() => {
-    refusal = run_command("--add={sizes}")
-    expect refusal.exit_code == 2 and refusal.stdout == ""
-    expect refusal.stderr.starts_with("glass-dice: --add must be numbers of faces")
+    run = run_command("--add={sizes}")
+    expect run.exit_code == 2 and run.stdout == ""
+    expect run.stderr.starts_with("glass-dice: --add must be numbers of faces")
   })
 }
 
@@ -244,40 +258,31 @@ test "a set that can't be saved exits with 3" with scenarios {
   })
 }
 
-test "a run that fails leaves the set's file as it was" with scenarios {
+test "a run that fails leaves the set's file as it was, with any die that it was dropping"
+    with scenarios {
+  drop = each("", " --drop 2")
   (arguments, exit_code) = each(
     ("--add 996", 1),
     ("--add 0", 2),
+    ("--drop 1 --drop 3", 2),
     ("--svg set.txt", 2),
     ("--svg ./set.txt", 2),
     ("--svg missing/dice.svg", 3),
   )
   with_tool(() => {
     write_file("set.txt", three_dice_file)
-    expect run_command("--load set.txt {arguments} --throws 0 --save set.txt").exit_code
-      == exit_code
+    expect run_command("--load set.txt{drop} {arguments} --save set.txt").exit_code == exit_code
     expect read_file("set.txt") == three_dice_file
   })
 }
 
-test "so does a run whose output is lost" with scenarios {
+test "a run whose output is lost leaves the set's file as it was" with scenarios {
   with_tool(() => {
     write_file("set.txt", three_dice_file)
     tool = start_command("--load set.txt --add 1 --throws 0 --save set.txt")
     tool.close_output()
     expect tool.wait_for_exit(10s) == 3
     expect read_file("set.txt") == three_dice_file
-  })
-}
-
-test "the sheet and the set can't go to one new file" with scenarios {
-  with_tool(() => {
-    expect run_command("--svg set.txt --save set.txt") == CommandResult {
-      exit_code: 2,
-      stderr: "glass-dice: --svg can't name the set's own file (see --help)\n",
-    }
-
-    expect read_file("set.txt") is none
   })
 }
 
@@ -433,16 +438,18 @@ test "a set gives the same drawings, report and file whether designed or loaded"
 }
 
 test "a file that can't be loaded is refused, with the reason" with scenarios {
-  start = "grid 4 distance 4\n..../..../...#/##.. .#.#/.###/####/####\n"
   (contents, reason) = each(
     ("grid 4 distance 4\n", "the file has no dice"),
     (
       "\ngrid 7 distance 4\n",
       "line 2: expected a line like `grid 4 distance 4`, with a grid from 3 to 6 and a distance of at least 1",
     ),
-    ("{start}\n##../#...\n", "line 4: face 1 isn't 4 rows of 4 cells, each # or ., joined by /"),
     (
-      "{start}#.../####/.###/####\n",
+      "{one_die_file}\n##../#...\n",
+      "line 4: face 1 isn't 4 rows of 4 cells, each # or ., joined by /",
+    ),
+    (
+      "{one_die_file}#.../####/.###/####\n",
       "die 1 face 2 is too close to die 2 face 1 for a distance of 4",
     ),
     (
@@ -455,25 +462,23 @@ test "a file that can't be loaded is refused, with the reason" with scenarios {
       "die 2 face 2 is too close to die 4 face 2 for a distance of 4",
     ),
     (
-      "{start}#..#/..../..../....\n",
+      "{one_die_file}#..#/..../..../....\n",
       "die 2 face 1 is too close to its own turned or mirrored forms for a distance of 4",
     ),
   )
   with_tool(() => {
     write_file("set.txt", contents)
     expect run_command("--load set.txt --save set.txt")
-      == CommandResult { exit_code: 2, stderr: "glass-dice: couldn't load the set: {reason}\n" }
+      == refusal("couldn't load the set: {reason}")
     expect read_file("set.txt") == contents
     expect run_command("--read set.txt", input: "\n") == run_command("--load set.txt")
   })
 }
 
-test "so is one that's missing" with scenarios {
+test "a missing file is refused, with its name" with scenarios {
   with_tool(() => {
-    expect run_command("--load set.txt") == CommandResult {
-      exit_code: 2,
-      stderr: "glass-dice: couldn't load the set: \"set.txt\": no such file or folder\n",
-    }
+    expect run_command("--load set.txt")
+      == refusal("couldn't load the set: \"set.txt\": no such file or folder")
   })
 }
 
@@ -538,10 +543,7 @@ test "--read refuses every other option that the help lists" with scenarios {
     others = listed_options().filter(option => option != "--read")
     expect others.size == 13
     for option in others {
-      expect run_command("--read set.txt {option} 4") == CommandResult {
-        exit_code: 2,
-        stderr: "glass-dice: --read takes no other option (see --help)\n",
-      }
+      expect run_command("--read set.txt {option} 4") == misuse("--read takes no other option")
     }
   })
 }
@@ -552,10 +554,8 @@ test "every option that the help lists is refused if it's given twice" with scen
     options = listed_options()
     expect options.size == 14
     for option in options {
-      expect run_command("{option}{first} {option}{second}") == CommandResult {
-        exit_code: 2,
-        stderr: "glass-dice: {option} can only be given once (see --help)\n",
-      }
+      expect run_command("{option}{first} {option}{second}")
+        == misuse("{option} can only be given once")
     }
   })
 }
@@ -701,14 +701,11 @@ const only_die_replaced = """
 
 test "the only die can be dropped just if another is added" with scenarios {
   with_tool(() => {
-    one_die = "grid 4 distance 4\n..../..../...#/##.. .#.#/.###/####/####\n"
-    write_file("one.txt", one_die)
-    expect run_command("--load one.txt --drop 1 --save one.txt") == CommandResult {
-      exit_code: 2,
-      stderr: "glass-dice: no dice would be left, and none are being added\n",
-    }
+    write_file("one.txt", one_die_file)
+    expect run_command("--load one.txt --drop 1 --save one.txt")
+      == refusal("no dice would be left, and none are being added")
 
-    expect read_file("one.txt") == one_die
+    expect read_file("one.txt") == one_die_file
     expect run_command("--load one.txt --drop 1 --add 3 --throws 0")
       == CommandResult { stdout: only_die_replaced }
   })
@@ -730,7 +727,7 @@ test "a die that the set doesn't have is named" with scenarios {
     write_file("set.txt", contents)
     for others in ["", " --add 1 --save set.txt"] {
       expect run_command("--load set.txt --drop {number}{others}")
-        == CommandResult { exit_code: 2, stderr: "glass-dice: the set has no die {number}\n" }
+        == refusal("the set has no die {number}")
     }
 
     expect read_file("set.txt") == contents
@@ -741,9 +738,9 @@ test "--drop takes only one whole number" with scenarios {
   number = each("", "-1", "1.5", "1,2", "two", "99999999999999999999")
   with_tool(() => {
     write_file("set.txt", three_dice_file)
-    refusal = run_command("--load set.txt --drop={number}")
-    expect refusal.exit_code == 2 and refusal.stdout == ""
-    expect refusal.stderr.starts_with("glass-dice: --drop")
+    run = run_command("--load set.txt --drop={number}")
+    expect run.exit_code == 2 and run.stdout == ""
+    expect run.stderr.starts_with("glass-dice: --drop")
   })
 }
 
@@ -775,26 +772,18 @@ test "two runs at once never undo each other's drop or new die" with scenarios {
   other = each("--drop 1", "--drop 2", "--add 1")
   with_tool(() => {
     write_file("set.txt", three_dice_file)
-    command = "--load set.txt --throws 0 --save set.txt"
-    scenarios.check_concurrent("{command} --drop 2", "{command} {other}", busy: ["changed"])
+    second = "--load set.txt {other} --throws 0 --save set.txt"
+    scenarios.check_concurrent(drop_command, second, busy: ["changed"])
   })
 }
 
-test "a run that fails drops nothing from the file" with scenarios {
-  (arguments, exit_code) = each(("--add 996", 1), ("--drop 1", 2), ("--svg missing/dice.svg", 3))
-  with_tool(() => {
-    write_file("set.txt", three_dice_file)
-    expect run_command("--load set.txt --drop 2 {arguments} --save set.txt").exit_code == exit_code
-    expect read_file("set.txt") == three_dice_file
-  })
-}
-
-test "nor does one whose disk fails at any one step of the save" with scenarios {
+test "a run whose disk fails at any one step of the save drops nothing from the file"
+    with scenarios {
   step = each(0..12)
   with_tool(() => {
     write_file("set.txt", three_dice_file)
-    scenarios.main_host().edit_disk(disk => { disk.failing_changes = [step] })
-    exit_code = run_command("--load set.txt --drop 2 --throws 0 --save set.txt").exit_code
+    _ = fail_changes([step])
+    exit_code = run_command(drop_command).exit_code
     expect read_file("set.txt") == if exit_code == 0 { gapped_file } else { three_dice_file }
   })
 }
@@ -805,8 +794,8 @@ test "a disk that keeps failing gets a warning just if the die couldn't be put b
   with_tool(() => {
     write_file("set.txt", three_dice_file)
     scenarios.main_host().edit_disk(disk => { disk.syncs_before_failure = syncs })
-    run = run_command("--load set.txt --drop 2 --throws 0 --save set.txt")
-    expect run.stderr.contains("the dropped die may be gone")
+    run = run_command(drop_command)
+    expect run.stderr.contains(drop_warning)
       == (run.exit_code != 0 and read_file("set.txt") != three_dice_file)
   })
 }
@@ -901,18 +890,13 @@ test "a loaded file that has gone by the time of the save isn't made again, howe
   })
 }
 
-test "the sheet can't go to a link to the set's new file" with scenarios {
+test "the sheet can't go to the file of --load, even if it's missing" with scenarios {
   with_tool(() => {
-    file_details.make_symlink("new.txt", "link.txt")
-    expect run_command("--throws 0 --svg link.txt --save new.txt").exit_code == 2
-    expect read_file("new.txt") is none
+    expect run_command("--load set.txt --svg set.txt") == one_file_refusal
   })
 }
 
-const one_file_refusal = CommandResult {
-  exit_code: 2,
-  stderr: "glass-dice: --svg can't name the set's own file (see --help)\n",
-}
+const one_file_refusal = misuse("--svg can't name the set's own file")
 
 test "a run leaves both the sheet and the set, or is refused if they'd share a file"
     with scenarios {
@@ -936,29 +920,26 @@ test "the sheet never replaces the loaded file, even as another run saves it" wi
   with_tool(() => {
     make_names()
     write_file("set.txt", three_dice_file)
-    (run, other) = run_interrupted(
-      "--load {load} --throws 0 --svg {svg}",
-      _ => run_command("--load set.txt --drop 2 --throws 0 --save set.txt"),
-    )
+    (run, other) =
+      run_interrupted("--load {load} --throws 0 --svg {svg}", _ => run_command(drop_command))
 
     expect run == one_file_refusal
     expect read_file("set.txt") == if other is none { three_dice_file } else { gapped_file }
   })
 }
 
-const other_file = "grid 4 distance 4\n..../..../...#/##.. .#.#/.###/####/####\n"
+const one_die_file = "grid 4 distance 4\n..../..../...#/##.. .#.#/.###/####/####\n"
 
 fn taken_refusal(name: Str) -> CommandResult {
-  reason = "--save would replace {name}, so load it or remove it first"
-  CommandResult { exit_code: 2, stderr: "glass-dice: {reason}\n" }
+  refusal("--save would replace {name}, so load it or remove it first")
 }
 
 test "--save is refused for a file that wasn't loaded, and nothing is written" with scenarios {
   (arguments, contents) =
-    (each("--add 4", "--load other.txt", "--grid 3"), each(three_dice_file, other_file, "\n"))
+    (each("--add 4", "--load other.txt", "--grid 3"), each(three_dice_file, one_die_file, "\n"))
   with_tool(() => {
     write_file("set.txt", contents)
-    write_file("other.txt", other_file)
+    write_file("other.txt", one_die_file)
     expect run_command("{arguments} --svg dice.svg --save set.txt") == taken_refusal("set.txt")
     expect read_file("set.txt") == contents and read_file("dice.svg") is none
   })
@@ -1006,14 +987,14 @@ test "of two runs that save to one free name, one succeeds and the file is its s
   with_tool(() => {
     make_names()
     if before is some(contents) { write_file("set.txt", contents) }
-    write_file("other.txt", other_file)
+    write_file("other.txt", one_die_file)
     (run, other) = run_interrupted(
       "--grid 4 --distance 4 --add 2,4,3 --throws 0 --save {name}",
       _ => run_command("--load other.txt --throws 0 --save set.txt"),
     )
 
     expect (run.exit_code == 0) != (other?.exit_code == 0)
-    expect read_file("set.txt") == if run.exit_code == 0 { three_dice_file } else { other_file }
+    expect read_file("set.txt") == if run.exit_code == 0 { three_dice_file } else { one_die_file }
     if run.exit_code != 0 { expect run == taken_refusal(name) or run.exit_code == 3 }
   })
 }
@@ -1034,6 +1015,7 @@ test "a disk error at any call lets neither a set nor a sheet replace the dice" 
 const drop_command = "--load set.txt --drop 2 --throws 0 --save set.txt"
 const drop_warning = "the dropped die may be gone"
 
+// Makes these changes to the disk fail, counting from now, and returns the list that it replaces.
 fn fail_changes(steps: List<Int>) -> List<Int> {
   scenarios.main_host().edit_disk(disk => replace(edit disk.failing_changes, steps))
 }
@@ -1106,12 +1088,12 @@ test "a file that another program makes at a new name is left alone, whenever it
   with_tool(() => {
     (run, is_made) = run_interrupted("--add 4 --throws 0 --save set.txt", _ => {
       is_free = read_file("set.txt") is none
-      if is_free { write_file("set.txt", other_file) }
+      if is_free { write_file("set.txt", one_die_file) }
       is_free
     })
 
     if is_made != true { return }
-    expect read_file("set.txt") == other_file
+    expect read_file("set.txt") == one_die_file
     expect run == taken_refusal("set.txt") or run.exit_code == 3
   })
 }
@@ -1245,26 +1227,24 @@ test "a drop beside a gap leaves two, and the dice after them are read by their 
 }
 
 test "of two refusals, the one that a run comes to first is given" with scenarios {
-  (arguments, message) = each(
-    ("--read set.txt --drop 1", "--read takes no other option (see --help)"),
-    ("--load torn.txt --svg torn.txt", "--svg can't name the set's own file (see --help)"),
+  (arguments, expected) = each(
+    ("--read set.txt --drop 1", misuse("--read takes no other option")),
+    ("--load torn.txt --svg torn.txt", one_file_refusal),
     (
       "--load torn.txt --save set.txt",
-      "couldn't load the set: line 2: face 1 isn't 4 rows of 4 cells, each # or ., joined by /",
+      refusal(
+        "couldn't load the set: line 2: face 1 isn't 4 rows of 4 cells, each # or ., joined by /"
+      ),
     ),
-    (
-      "--load set.txt --drop 9 --save other.txt",
-      "--save would replace other.txt, so load it or remove it first",
-    ),
-    ("--load set.txt --drop 9 --add 996", "the set has no die 9"),
+    ("--load set.txt --drop 9 --save other.txt", taken_refusal("other.txt")),
+    ("--load set.txt --drop 9 --add 996", refusal("the set has no die 9")),
   )
   with_tool(() => {
     write_file("torn.txt", "grid 4 distance 4\n#.#./#...\n")
     write_file("set.txt", three_dice_file)
-    write_file("other.txt", other_file)
-    expect run_command(arguments)
-      == CommandResult { exit_code: 2, stderr: "glass-dice: {message}\n" }
-    expect read_file("set.txt") == three_dice_file and read_file("other.txt") == other_file
+    write_file("other.txt", one_die_file)
+    expect run_command(arguments) == expected
+    expect read_file("set.txt") == three_dice_file and read_file("other.txt") == one_die_file
   })
 }
 

@@ -50,7 +50,7 @@ test "the survivors are the block's numbers that are far from every center, in o
     == plain_survivors(numbers, block, radius, start)
 }
 
-test "so are they for several groups of centers, and less effort loses none of them" {
+test "the survivors are right for several groups of centers, and less effort loses none" {
   numbers = centers_near(77, List.filled_by(200, i => u32(i)))
   expected = plain_survivors(numbers, 77, 6, 250_000)
   expect not expected.is_empty()

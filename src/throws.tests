@@ -42,7 +42,7 @@ type EasySpacing = Int where 1 <= it <= 8
 type Few = Int where 1 <= it <= 6
 type Thousandths = Int where 0 <= it <= 1000
 
-test "so does the tally for any dice, dirt and seed" (
+test "the tally matches a plain count for any dice, dirt and seed" (
   spacing: EasySpacing,
   die_count: Few,
   faces_per_die: Few,
@@ -56,21 +56,25 @@ test "so does the tally for any dice, dirt and seed" (
   expect simulate_throws(dice, dirt, 300, seed) == plain_tally(dice, dirt, 300, seed)
 }
 
-test "so does the tally for dice of different sizes" (first: Few, others: [Few; 3], seed: u64) {
+test "the tally matches a plain count for dice of different sizes" (
+  first: Few,
+  others: [Few; 3],
+  seed: u64,
+) {
   order = Order.listed([first, 20, others[0], others[1], others[2]])
   dice = Dice.new(5, 5).with_more(order)
   dirt = Dirt { crumbs: 15.0, smudges: 15.0 }
   expect simulate_throws(dice, dirt, 300, seed) == plain_tally(dice, dirt, 300, seed)
 }
 
-test "so does the tally for enough dice to need the index" {
+test "the tally matches a plain count for enough dice to need the index" {
   dice = Dice.new(5, each(5, 6)).with_more(:alike(15, 6))
   dirt = Dirt { crumbs: 15.0, smudges: 15.0 }
   expect simulate_throws(dice, dirt, 2000, 1) == plain_tally(dice, dirt, 2000, 1)
 }
 
 // From 100 faces on, distances of 9 and more use the index's second round of passes.
-test "so does the tally at the default distance and above" {
+test "the tally matches a plain count at the default distance and above" {
   set_time_limit(120s)
   (width, spacing, die_count) =
     each((5, 7, 5), (5, 7, 15), (5, 8, 5), (6, 9, 17), (6, 10, 17), (6, 13, 1))
@@ -83,7 +87,7 @@ test "so does the tally at the default distance and above" {
   }
 }
 
-test "so does the tally of a run so long that its shares don't end with a batch" {
+test "the tally matches a plain count in a run so long that its shares don't end with a batch" {
   set_time_limit(120s)
   dice = Dice.new(4, 4).with_more(:alike(1, 2))
   dirt = Dirt { crumbs: 20.0, smudges: 15.0 }
