@@ -1,19 +1,15 @@
-// These tests run the real main on a simulated machine.
+// Runs the real main on a simulated machine.
 import file_details
-import io
 import server/scenarios {
-  CommandResult, HostProcess, becomes_true, read_file, remove_file, run_command, start_command,
-  write_file,
+  CommandResult, becomes_true, read_file, remove_file, run_command, start_command, write_file,
 }
-import sim
+import ./scenes {
+  drop_command, each_pair_of_names, five_dice_file, gapped_file, labels, make_names, misuse, names,
+  one_die_file, one_file_refusal, operation_limit, refusal, run_interrupted, small_sheet,
+  taken_refusal, three_dice, three_dice_file,
+}
 
 fn with_tool(scene: fn()) { scenarios.run(main, autostart: false, scene) }
-
-fn refusal(message: Str) -> CommandResult {
-  CommandResult { exit_code: 2, stderr: "glass-dice: {message}\n" }
-}
-
-fn misuse(message: Str) -> CommandResult { refusal("{message} (see --help)") }
 
 const small_design = """
   1 die of 8 faces, on a grid of 3 by 3.
@@ -38,6 +34,55 @@ test "it describes the design and draws each face" with scenarios {
   with_tool(() => {
     expect run_command("--grid 3 --distance 1 --dice 1 --faces 8 --throws 0")
       == CommandResult { stdout: small_design }
+  })
+}
+
+const seven_faced_dice = """
+  2 dice of 7 faces, on a grid of 4 by 4.
+  Walked 413 of 65,536 grids to find them.
+  Faces differ in at least 3 places, however they're turned or mirrored.
+  A reading with at most 1 wrong dot is always right.
+
+  Die 1
+    1          2          3          4          5          6
+    ● · ● ·    ● ● · ●    ● ● · ●    · ● ● ●    · ● ● ·    ● · · ·
+    ● · · ·    · ● · ·    ● · ● ·    · ● · ·    · · ● ·    · ● ● ·
+    · · · ·    · · · ·    · · · ·    ● · · ·    ● · · ·    ● · · ·
+    · · · ·    · · · ·    · · · ·    · · · ·    · · · ·    · · · ·
+
+    7
+    ● · · ●
+    · · · ●
+    ● · · ·
+    · · · ·
+
+  Die 2
+    1          2          3          4          5          6
+    · ● ● ●    · · · ●    · · ● ·    ● · ● ●    · · · ●    · ● · ·
+    ● · · ·    ● ● · ·    ● ● ● ·    ● ● · ·    ● · ● ·    ● ● ● ·
+    · · · ·    · · · ·    · · · ·    ● · · ·    ● · · ·    ● · · ·
+    · · · ·    · · · ·    · · · ·    · · · ·    · · · ·    · · · ·
+
+    7
+    · · ● ●
+    ● · · ●
+    ● · · ·
+    · · · ·
+
+  1,000 throws with seed 1. Crumbs lie on 0% of empty cells, and smudges hide 0% of dots.
+
+  wrong dots  throws    right  refused  mistaken turn  mistaken face
+           0   1,000    1,000        0              0              0
+         all   1,000    1,000        0              0              0
+                      100.00%    0.00%          0.00%          0.00%
+
+  """
+
+test "each die's drawing wraps after six faces, and every clean throw is right" with scenarios {
+  with_tool(() => {
+    design = "--grid 4 --distance 3 --dice 2 --faces 7"
+    expect run_command("{design} --throws 1000 --crumbs 0 --smudges 0")
+      == CommandResult { stdout: seven_faced_dice }
   })
 }
 
@@ -68,19 +113,6 @@ test "the report follows the drawings, and depends on the seed" with scenarios {
       != drawings + small_report
   })
 }
-
-const small_sheet = """
-  <svg xmlns="http://www.w3.org/2000/svg" width="42mm" height="28mm" viewBox="0 0 42 28" font-family="sans-serif" font-size="3.5">
-  <rect width="42" height="28" fill="white"/>
-  <text x='6' y='15'>Die 1</text>
-  <g transform="translate(20 6)">
-  <rect width="16" height="16" rx="2" fill="none" stroke="gray" stroke-width="0.3"/>
-  <circle cx='4' cy='4' r='1.5'/><circle cx='8' cy='4' r='1.5'/>
-  <text x="8" y="20" text-anchor="middle">1</text>
-  </g>
-  </svg>
-
-  """
 
 test "--svg saves a sheet as well, or says why it couldn't" with scenarios {
   with_tool(() => {
@@ -170,35 +202,6 @@ test "a second --drop is refused, even for the same die" with scenarios {
   })
 }
 
-const three_dice = """
-  3 dice with 9 faces in all, on a grid of 4 by 4.
-  Walked 472 of 65,536 grids to find them.
-  Faces differ in at least 4 places, however they're turned or mirrored.
-  A reading with at most 1 wrong dot is always right.
-
-  Die 1
-    1          2
-    ● · ● ·    · ● ● ●
-    ● · · ·    · ● · ·
-    · · · ·    ● · · ·
-    · · · ·    · · · ·
-
-  Die 2
-    1          2          3          4
-    · · · ●    ● · ● ●    · · ● ●    ● ● ● ·
-    ● ● · ·    · · ● ·    ● · · ●    ● · ● ●
-    · · · ·    ● · · ·    ● · · ·    ● · · ·
-    · · · ·    · · · ·    · · · ·    · · · ·
-
-  Die 3
-    1          2          3
-    ● ● · ●    ● · · ·    · ● · ·
-    ● · ● ·    ● ● ● ·    ● ● · ●
-    · · · ·    ● · · ·    ● · · ·
-    · · · ·    · · · ·    · · · ·
-
-  """
-
 test "--add starts a set of dice that differ in size" with scenarios {
   with_tool(() => {
     expect run_command("--grid 4 --distance 4 --add 2,4,3 --throws 0")
@@ -230,14 +233,6 @@ test "--add takes only numbers of faces" with scenarios {
     expect run.stderr.starts_with("glass-dice: --add must be numbers of faces")
   })
 }
-
-const three_dice_file = """
-  grid 4 distance 4
-  #.#./#.../..../.... .###/.#../#.../....
-  ...#/##../..../.... #.##/..#./#.../.... ..##/#..#/#.../.... ###./#.##/#.../....
-  ##.#/#.#./..../.... #.../###./#.../.... .#../##.#/#.../....
-
-  """
 
 test "--save writes the set to a new or empty file, and prints the same" with scenarios {
   is_new = each(true, false)
@@ -312,9 +307,6 @@ const two_more_dice = """
     · · · ·    · · · ·
 
   """
-
-const five_dice_file =
-  three_dice_file + "..#./.###/#.../....\n##.#/.###/#.../.... .###/#.../.#../....\n"
 
 test "--load and --add extend a set in its own file, unless there are too few faces"
     with scenarios {
@@ -576,22 +568,6 @@ test "a crash or a failing disk never damages a set that's saved where it was lo
   })
 }
 
-const gapped_file = """
-  grid 4 distance 4
-  #.#./#.../..../.... .###/.#../#.../....
-  dropped
-  ##.#/#.#./..../.... #.../###./#.../.... .#../##.#/#.../....
-
-  """
-
-// Lists the numbers of the dice in a drawing or on a sheet.
-fn labels(drawing: Str) -> List<Int> {
-  drawing.replace("<", " ")
-    .split_text("Die ")
-    .list()[1..]
-    .filter_map(rest => rest.words().first()?.to_int())
-}
-
 test "dice after a gap are drawn, read and saved by their own numbers, and new ones follow them"
     with scenarios {
   with_tool(() => {
@@ -816,42 +792,6 @@ test "two runs at once lose no change when --save names the loaded file by a lin
   })
 }
 
-// Once `make_names` has run, each of these leads to set.txt, whether it exists or not.
-const names: List<Text> = [
-  "set.txt", "./set.txt", "/here/set.txt", "sub/../set.txt", "link.txt", "sub/link.txt",
-  "same/set.txt",
-]
-
-fn make_names() {
-  io.make_folders("sub")
-  file_details.make_symlink("set.txt", "link.txt")
-  file_details.make_symlink("../link.txt", "sub/link.txt")
-  file_details.make_symlink(".", "same")
-}
-
-// Chooses each pair that has the plain name on one side.
-fn each_pair_of_names() -> (Text, Text) {
-  name = each(names)
-  if each(true, false) { (name, "set.txt") } else { ("set.txt", name) }
-}
-
-// No run makes this many file operations.
-const operation_limit = 80
-
-// Runs a command once for each of its file operations, and calls `meanwhile` just before that one.
-fn run_interrupted<T: Owned>(
-  arguments: Str,
-  meanwhile: concurrent fn(HostProcess) -> T,
-) -> (CommandResult, T?) {
-  operation = each(1..=operation_limit)
-  tool = start_command(arguments)
-  (exit_code, answer) =
-    sim.pause_at_file_operation(operation, 1s, () => tool.wait_for_exit(1m), _ => meanwhile(tool))
-  if operation == operation_limit { expect answer is none }
-  code = exit_code else panic("the run didn't end")
-  (CommandResult { exit_code: code, stdout: tool.stdout(), stderr: tool.stderr() }, answer)
-}
-
 test "the file has the change of each run that exits 0, however it's named" with scenarios {
   set_time_limit(120s)
   (load, save) = each_pair_of_names()
@@ -896,8 +836,6 @@ test "the sheet can't go to the file of --load, even if it's missing" with scena
   })
 }
 
-const one_file_refusal = misuse("--svg can't name the set's own file")
-
 test "a run leaves both the sheet and the set, or is refused if they'd share a file"
     with scenarios {
   others: List<Text> = ["sub/set.txt", "set.txt.svg"]
@@ -926,12 +864,6 @@ test "the sheet never replaces the loaded file, even as another run saves it" wi
     expect run == one_file_refusal
     expect read_file("set.txt") == if other is none { three_dice_file } else { gapped_file }
   })
-}
-
-const one_die_file = "grid 4 distance 4\n..../..../...#/##.. .#.#/.###/####/####\n"
-
-fn taken_refusal(name: Str) -> CommandResult {
-  refusal("--save would replace {name}, so load it or remove it first")
 }
 
 test "--save is refused for a file that wasn't loaded, and nothing is written" with scenarios {
@@ -1012,7 +944,6 @@ test "a disk error at any call lets neither a set nor a sheet replace the dice" 
   })
 }
 
-const drop_command = "--load set.txt --drop 2 --throws 0 --save set.txt"
 const drop_warning = "the dropped die may be gone"
 
 // Makes these changes to the disk fail, counting from now, and returns the list that it replaces.
@@ -1095,55 +1026,6 @@ test "a file that another program makes at a new name is left alone, whenever it
     if is_made != true { return }
     expect read_file("set.txt") == one_die_file
     expect run == taken_refusal("set.txt") or run.exit_code == 3
-  })
-}
-
-const seven_faced_dice = """
-  2 dice of 7 faces, on a grid of 4 by 4.
-  Walked 413 of 65,536 grids to find them.
-  Faces differ in at least 3 places, however they're turned or mirrored.
-  A reading with at most 1 wrong dot is always right.
-
-  Die 1
-    1          2          3          4          5          6
-    ● · ● ·    ● ● · ●    ● ● · ●    · ● ● ●    · ● ● ·    ● · · ·
-    ● · · ·    · ● · ·    ● · ● ·    · ● · ·    · · ● ·    · ● ● ·
-    · · · ·    · · · ·    · · · ·    ● · · ·    ● · · ·    ● · · ·
-    · · · ·    · · · ·    · · · ·    · · · ·    · · · ·    · · · ·
-
-    7
-    ● · · ●
-    · · · ●
-    ● · · ·
-    · · · ·
-
-  Die 2
-    1          2          3          4          5          6
-    · ● ● ●    · · · ●    · · ● ·    ● · ● ●    · · · ●    · ● · ·
-    ● · · ·    ● ● · ·    ● ● ● ·    ● ● · ·    ● · ● ·    ● ● ● ·
-    · · · ·    · · · ·    · · · ·    ● · · ·    ● · · ·    ● · · ·
-    · · · ·    · · · ·    · · · ·    · · · ·    · · · ·    · · · ·
-
-    7
-    · · ● ●
-    ● · · ●
-    ● · · ·
-    · · · ·
-
-  1,000 throws with seed 1. Crumbs lie on 0% of empty cells, and smudges hide 0% of dots.
-
-  wrong dots  throws    right  refused  mistaken turn  mistaken face
-           0   1,000    1,000        0              0              0
-         all   1,000    1,000        0              0              0
-                      100.00%    0.00%          0.00%          0.00%
-
-  """
-
-test "each die's drawing wraps after six faces, and every clean throw is right" with scenarios {
-  with_tool(() => {
-    design = "--grid 4 --distance 3 --dice 2 --faces 7"
-    expect run_command("{design} --throws 1000 --crumbs 0 --smudges 0")
-      == CommandResult { stdout: seven_faced_dice }
   })
 }
 
