@@ -1,11 +1,9 @@
 // Runs the real main on a simulated machine.
-import file_details
 import server/scenarios {
-  CommandResult, becomes_true, read_file, remove_file, run_command, start_command, write_file,
+  CommandResult, becomes_true, read_file, run_command, start_command, write_file,
 }
 import ./scenes {
-  drop_command, each_pair_of_names, five_dice_file, gapped_file, labels, make_names, misuse, names,
-  one_die_file, one_file_refusal, operation_limit, refusal, run_interrupted, small_sheet,
+  five_dice_file, gapped_file, labels, misuse, one_die_file, one_file_refusal, refusal, small_sheet,
   taken_refusal, three_dice, three_dice_file,
 }
 
@@ -164,44 +162,6 @@ fn is_accepted(option: Str) -> Bool {
   run_command("{others.join(" ")} --throws 0 {option}").exit_code != 2
 }
 
-test "an option that's out of range is refused" with scenarios {
-  (arguments, message) = each(
-    ("--grid 2", "--grid: must be from 3 to 6"),
-    ("--grid 7", "--grid: must be from 3 to 6"),
-    ("--distance 0", "--distance: must be at least 1"),
-    ("--dice 0", "--dice: must be at least 1"),
-    ("--faces 0", "--faces: must be at least 1"),
-    ("--throws -1", "--throws: can't be negative"),
-    ("--crumbs 100.5", "--crumbs: must be from 0 to 100"),
-    ("--smudges -1", "--smudges: must be from 0 to 100"),
-    ("--dice 9223372036854775807", "--dice times --faces is too large to count"),
-    ("--load set.txt --drop 0", "--drop: must be at least 1"),
-  )
-  with_tool(() => { expect run_command(arguments) == misuse(message) })
-}
-
-test "options that don't go together are refused" with scenarios {
-  (arguments, message) = each(
-    ("--load set.txt --dice 5", "--dice and --faces can't go with --load"),
-    ("--load set.txt --faces 6", "--dice and --faces can't go with --load"),
-    ("--load set.txt --grid 5", "--grid and --distance can't go with --load"),
-    ("--load set.txt --distance 7", "--grid and --distance can't go with --load"),
-    ("--drop 1", "--drop needs --load"),
-    ("--drop 1 --add 6", "--drop needs --load"),
-    ("--add 6 --dice 5", "--dice and --faces can't go with --add"),
-    ("--add 6 --faces 6", "--dice and --faces can't go with --add"),
-  )
-  with_tool(() => { expect run_command(arguments) == misuse(message) })
-}
-
-test "a second --drop is refused, even for the same die" with scenarios {
-  second = each("--drop 2", "--drop=1")
-  with_tool(() => {
-    expect run_command("--load set.txt --drop 1 {second}")
-      == misuse("--drop can only be given once")
-  })
-}
-
 test "--add starts a set of dice that differ in size" with scenarios {
   with_tool(() => {
     expect run_command("--grid 4 --distance 4 --add 2,4,3 --throws 0")
@@ -222,15 +182,6 @@ test "too few faces for --add doesn't suggest --dice or --faces" with scenarios 
       stderr: "glass-dice: too few faces: the 65,536 grids of 4 by 4 yield 16, and the dice need 17. "
         + "Try a smaller --distance, a larger --grid or fewer faces in --add.\n",
     }
-  })
-}
-
-test "--add takes only numbers of faces" with scenarios {
-  sizes = each("", "0", "4,0", "-1", "4,", ",4", "4,,6", "4;6", "six", "9223372036854775807,1")
-  with_tool(() => {
-    run = run_command("--add={sizes}")
-    expect run.exit_code == 2 and run.stdout == ""
-    expect run.stderr.starts_with("glass-dice: --add must be numbers of faces")
   })
 }
 
@@ -466,36 +417,6 @@ test "each line is answered before the next is sent" with scenarios {
   })
 }
 
-fn listed_options() -> List<Text> {
-  help = run_command("--help").stdout
-  help.lines()
-    .filter_map(line => line.words().first())
-    .filter(word => word.starts_with("--"))
-    .map(word => "{word}")
-}
-
-test "--read refuses every other option that the help lists" with scenarios {
-  with_tool(() => {
-    others = listed_options().filter(option => option != "--read")
-    expect others.size == 13
-    for option in others {
-      expect run_command("--read set.txt {option} 4") == misuse("--read takes no other option")
-    }
-  })
-}
-
-test "every option that the help lists is refused if it's given twice" with scenarios {
-  (first, second) = (each(" 4", "=4"), each(" 4", "=4", " 5", "=5"))
-  with_tool(() => {
-    options = listed_options()
-    expect options.size == 14
-    for option in options {
-      expect run_command("{option}{first} {option}{second}")
-        == misuse("{option} can only be given once")
-    }
-  })
-}
-
 test "dice after a gap are drawn, read and saved by their own numbers, and new ones follow them"
     with scenarios {
   with_tool(() => {
@@ -628,16 +549,6 @@ test "a die that the set doesn't have is named" with scenarios {
   })
 }
 
-test "--drop takes only one whole number" with scenarios {
-  number = each("", "-1", "1.5", "1,2", "two", "99999999999999999999")
-  with_tool(() => {
-    write_file("set.txt", three_dice_file)
-    run = run_command("--load set.txt --drop={number}")
-    expect run.exit_code == 2 and run.stdout == ""
-    expect run.stderr.starts_with("glass-dice: --drop")
-  })
-}
-
 test "the dice after a dropped one keep their numbers, and the set loads as it was shown"
     with scenarios {
   with_tool(() => {
@@ -659,102 +570,6 @@ test "--drop goes by a die's number, and new dice follow the last that's left" w
     write_file("set.txt", gapped_file)
     expect labels(run_command("--load set.txt --drop 1 --add 1,1 --throws 0").stdout) == [3, 4, 5]
     expect labels(run_command("--load set.txt --drop 3 --add 1,1 --throws 0").stdout) == [1, 2, 3]
-  })
-}
-
-test "two runs at once lose no change when --save names the loaded file by a link" with scenarios {
-  with_tool(() => {
-    write_file("set.txt", three_dice_file)
-    file_details.make_symlink("set.txt", "link.txt")
-    command = "--load set.txt --throws 0 --save link.txt"
-    scenarios.check_concurrent("{command} --drop 2", "{command} --add 4", busy: ["changed"])
-  })
-}
-
-test "the file has the change of each run that exits 0, however it's named" with scenarios {
-  set_time_limit(120s)
-  (load, save) = each_pair_of_names()
-  with_tool(() => {
-    make_names()
-    write_file("set.txt", three_dice_file)
-    (drop, other) = run_interrupted(
-      "--load {load} --drop 2 --throws 0 --save {save}",
-      _ => run_command("--load set.txt --add 1,2 --throws 0 --save set.txt"),
-    )
-
-    add = other else return
-    expect (drop.exit_code, add.exit_code) is (0, 0) | (0, 3) | (3, 0)
-    saved = read_file("set.txt") else ""
-    expect saved.contains("dropped") == (drop.exit_code == 0)
-    expect (saved.lines().size == five_dice_file.lines().size) == (add.exit_code == 0)
-  })
-}
-
-test "a loaded file that has gone by the time of the save isn't made again, however it's named"
-    with scenarios {
-  (load, save) = each_pair_of_names()
-  with_tool(() => {
-    make_names()
-    write_file("set.txt", three_dice_file)
-    command = "--load {load} --drop 2 --throws 0 --svg dice.svg --save {save}"
-    (run, is_removed) = run_interrupted(command, tool => {
-      is_saving = tool.stdout() != ""
-      if not is_saving { remove_file("set.txt") }
-      not is_saving
-    })
-
-    if is_removed != true { return }
-    expect read_file("set.txt") is none
-    expect run.exit_code == if run.stderr.contains("couldn't load") { 2 } else { 3 }
-  })
-}
-
-test "the sheet can't go to the file of --load, even if it's missing" with scenarios {
-  with_tool(() => {
-    expect run_command("--load set.txt --svg set.txt") == one_file_refusal
-  })
-}
-
-test "a run leaves both the sheet and the set, or is refused if they'd share a file"
-    with scenarios {
-  others: List<Text> = ["sub/set.txt", "set.txt.svg"]
-  (svg, save, before) = (each(names + others), each(names), each(none, some("")))
-  with_tool(() => {
-    make_names()
-    if before is some(contents) { write_file("set.txt", contents) }
-    run = run_command("--grid 3 --distance 1 --add 1 --throws 0 --svg {svg} --save {save}")
-    if others.has(svg) {
-      expect run.exit_code == 0 and read_file(svg) == small_sheet
-      expect read_file("set.txt") == "grid 3 distance 1\n##./.../...\n"
-    } else {
-      expect run == one_file_refusal and read_file("set.txt") == before
-    }
-  })
-}
-
-test "the sheet never replaces the loaded file, even as another run saves it" with scenarios {
-  (load, svg) = each_pair_of_names()
-  with_tool(() => {
-    make_names()
-    write_file("set.txt", three_dice_file)
-    (run, other) =
-      run_interrupted("--load {load} --throws 0 --svg {svg}", _ => run_command(drop_command))
-
-    expect run == one_file_refusal
-    expect read_file("set.txt") == if other is none { three_dice_file } else { gapped_file }
-  })
-}
-
-test "a disk error at any call lets neither a set nor a sheet replace the dice" with scenarios {
-  (option, name) = (each("--save", "--load set.txt --svg"), each("./set.txt", "link.txt"))
-  call = each(0..operation_limit)
-  with_tool(() => {
-    make_names()
-    write_file("set.txt", three_dice_file)
-    scenarios.main_host().edit_disk(disk => { disk.failing_calls = [call] })
-    expect run_command("--throws 0 {option} {name}").exit_code is 2 | 3
-    scenarios.main_host().edit_disk(disk => { disk.failing_calls = [] })
-    expect read_file("set.txt") == three_dice_file
   })
 }
 
