@@ -43,12 +43,14 @@ pub fn Order.sizes(self) -> List<Count> {
 // Which face of which die is against the glass, and how it lies. Both are positions, from 0.
 pub data Landing { die: Size, face: Size, orientation: Orientation }
 
+// What the user calls a face. Both count from 1, and dropped dice count too.
+pub data FaceName { die_number: Count, face_number: Count }
+
 // Both count only new faces.
 pub data TooFewFaces { found: Size, wanted: Int }
 
 // Two faces that break the spacing. If they're the same one, it's too like its own forms.
-// Their dice count from 0, and dropped ones count too.
-pub data TooClose { first: Side, second: Side, spacing: Spacing }
+pub data TooClose { first: FaceName, second: FaceName, spacing: Spacing }
 
 pub data NoSuchDie {}
 
@@ -102,9 +104,9 @@ fn Dice.with_die(take self, drawn: [List<Dots>], at: Size) -> Dice {
     invariant set.extends(earlier.set) and set.faces.size == earlier.set.faces.size + face
     invariant every done in 0..face { set.faces[earlier.set.faces.size + done][0] == faces[done] }
 
-    side = Side { die: at, face }
+    name = FaceName { die_number: at + 1, face_number: face + 1 }
     if not is_lopsided(dots, width, spacing) {
-      fail TooClose { first: side, second: side, spacing }
+      fail TooClose { first: name, second: name, spacing }
     }
 
     // The set's index clears a face far sooner than a look at every other would.
@@ -118,7 +120,8 @@ fn Dice.with_die(take self, drawn: [List<Dots>], at: Size) -> Dice {
         first.face < face and set.faces[place][0] == faces[first.face]
       }
 
-      fail TooClose { first: Side { ..first, die: numbers[first.die] - 1 }, second: side, spacing }
+      rival = FaceName { die_number: numbers[first.die], face_number: first.face + 1 }
+      fail TooClose { first: rival, second: name, spacing }
     }
 
     _ = set.offer(dots, cleared: set.faces.size)
@@ -257,6 +260,12 @@ pub fn Dice.sizes(self) -> List<Size> { @hands.places.map(hand => hand.size) }
 
 pub fn Dice.has(self, landing: Landing) -> Bool {
   landing.die < @die_count() and landing.face < @size_of(landing.die)
+}
+
+pub fn Dice.name_of(self, landing: Landing) -> FaceName {
+  require @has(landing)
+
+  FaceName { die_number: @numbers[landing.die], face_number: landing.face + 1 }
 }
 
 // Returns the dots that the table would see through clean glass.

@@ -59,6 +59,10 @@ test "every possible reading of 4 by 4 is read as the plain version reads it" {
 
 test "empty glass is refused" { expect dice_for(5, each(1..=8), 5, 6).read(0) is none }
 
+fn name_without_gaps(side: Side) -> FaceName {
+  FaceName { die_number: side.die + 1, face_number: side.face + 1 }
+}
+
 type SmallSpacing = Int where 1 <= it <= 9
 
 test "given faces are taken as they are, or the first that's too close is named" (
@@ -83,7 +87,12 @@ test "given faces are taken as they are, or the first that's too close is named"
     }
 
     if rival is some(other) {
-      refusal = TooClose { first: other, second: side, spacing }
+      refusal = TooClose {
+        first: name_without_gaps(other),
+        second: name_without_gaps(side),
+        spacing,
+      }
+
       _ = Dice.of(width, spacing, drawn) catch e {
         expect e == refusal
         return

@@ -3,7 +3,7 @@ part proofs/hands
 
 pub type Count = Int where it >= 1, "must be at least 1"
 
-// A face of a die. Dice and faces count from 0.
+// A face of a die. Both are positions, from 0, and not the numbers that the user sees.
 pub data Side { die: Size, face: Size }
 
 pub type Hands {

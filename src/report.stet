@@ -1,9 +1,8 @@
 // Words what the search found, what's wrong with a set, and how throws and readings were read.
 import unicode
-import ./dice { Dice, Landing, Order, TooClose, TooFewFaces, tolerance }
+import ./dice { Dice, FaceName, Landing, Order, TooClose, TooFewFaces, tolerance }
 import ./faces { FaceSet, Spacing }
 import ./grid { Dots, Width }
-import ./hands { Side }
 import ./search
 import ./set_file { Malformed }
 import ./throws { Counts, Dirt, Tally }
@@ -86,22 +85,21 @@ pub fn describe_too_close(faces: TooClose) -> Text {
   rival = if faces.first == faces.second {
     "its own turned or mirrored forms"
   } else {
-    name_of(faces.second)
+    describe_face(faces.second)
   }
 
-  "{name_of(faces.first)} is too close to {rival} for a distance of {faces.spacing}"
+  "{describe_face(faces.first)} is too close to {rival} for a distance of {faces.spacing}"
 }
 
 pub fn describe_reading(dice: Dice, seen: Dots, reading: Landing?) -> Text {
   landing = reading else return "refused"
-  side = Side { die: dice.numbers[landing.die] - 1, face: landing.face }
+  face = describe_face(dice.name_of(landing))
   mirrored = if landing.orientation >= 4 { "yes" } else { "no" }
   wrong_dots = grid.distance(seen, dice.dots(landing))
-  "{name_of(side)} mirrored {mirrored} turn {90 * (landing.orientation % 4)} wrong {wrong_dots}"
+  "{face} mirrored {mirrored} turn {90 * (landing.orientation % 4)} wrong {wrong_dots}"
 }
 
-// Here dropped dice count too.
-fn name_of(side: Side) -> Text { "die {side.die + 1} face {side.face + 1}" }
+fn describe_face(name: FaceName) -> Text { "die {name.die_number} face {name.face_number}" }
 
 // Has a row for each number of wrong dots that came up.
 pub fn describe_throws(tally: Tally, dirt: Dirt, seed: u64) -> Text {

@@ -1,5 +1,5 @@
-import ./dice { TooClose }
-import ./hands { Count, Side }
+import ./dice { FaceName, TooClose }
+import ./hands { Count }
 import ./plain
 
 const handmade = "grid 4 distance 4\n..../..../...#/##.. .#.#/.###/####/####\n"
@@ -96,8 +96,8 @@ test "a wrong face is named, even after faces that are too close" {
 test "no face can meet a huge distance" {
   spacing = each(10, 37, 256, Int.max_value())
   expect read_set("grid 4 distance {spacing}\n..../..../...#/##..") fails TooClose {
-    first: Side { die: 0, face: 0 },
-    second: Side { die: 0, face: 0 },
+    first: FaceName { die_number: 1, face_number: 1 },
+    second: FaceName { die_number: 1, face_number: 1 },
     ..,
   }
 }

@@ -1,12 +1,21 @@
 // What it means for given faces to be too close, and what upright faces decide.
 part of dice
 
-spec fn are_too_close(drawn: [List<Dots>], a: Side, b: Side, width: Width, spacing: Int) -> Bool {
-  a.die < drawn.size
-    and a.face < drawn[a.die].size
-    and b.die < drawn.size
-    and b.face < drawn[b.die].size
-    and is_too_close(drawn[a.die][a.face], drawn[b.die][b.face], a == b, width, spacing)
+spec fn are_too_close(
+  drawn: [List<Dots>],
+  a: FaceName,
+  b: FaceName,
+  width: Width,
+  spacing: Int,
+) -> Bool {
+  drawn_face(drawn, a) is some(first)
+    and drawn_face(drawn, b) is some(second)
+    and is_too_close(first, second, a == b, width, spacing)
+}
+
+spec fn drawn_face(drawn: [List<Dots>], name: FaceName) -> Dots? {
+  (die, face) = (name.die_number - 1, name.face_number - 1)
+  if die < drawn.size and face < drawn[die].size { drawn[die][face] } else { none }
 }
 
 spec fn is_too_close(a: Dots, b: Dots, is_one_face: Bool, width: Width, spacing: Int) -> Bool {
