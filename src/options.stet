@@ -26,11 +26,9 @@ pub data Options {
   read: cli.File?,      // only answer each reading on standard input, for the set in this file
 }
   where read is none
-      or (grid, distance, dice, faces, throws, seed) is (none, none, none, none, none, none),
+      or (grid, distance, dice, faces, add, drop, throws, crumbs, smudges, seed, svg, load, save)
+        is (none, none, none, none, none, none, none, none, none, none, none, none, none),
     "--read takes no other option",
-    read is none or (crumbs, smudges, add, svg, load, save) is (none, none, none, none, none, none),
-    "--read takes no other option",
-    read is none or drop is none, "--read takes no other option",
     drop is none or load is not none, "--drop needs --load",
     add is none or (dice is none and faces is none), "--dice and --faces can't go with --add",
     load is none or (dice is none and faces is none), "--dice and --faces can't go with --load",
