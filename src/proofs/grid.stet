@@ -1,4 +1,5 @@
-// The lemmas behind `turned_together`.
+// Lemmas about a grid's forms: how far apart they are, how turns combine, and their order in the
+// walk.
 part of grid
 
 // Turning or mirroring two grids alike leaves them as far apart as they were.
@@ -81,19 +82,6 @@ spec fn form(dots: Dots, width: Width, orientation: Orientation) -> Dots {
 pub proof fn distance_is_limited(a: Dots, b: Dots, width: Width) {
   require fits(a, width), fits(b, width)
   claim distance(a, b) <= max_cells by bits
-}
-
-pub proof fn orient_keeps_joins(a: Dots, b: Dots, width: Width, orientation: Orientation) {
-  claim orient(a | b, width, orientation)
-    == orient(a, width, orientation) | orient(b, width, orientation)
-
-  words.same_bits_are_equal(
-    form(a | b, width, orientation),
-    form(a, width, orientation) | form(b, width, orientation),
-  )
-  prove form(a | b, width, orientation) == orient(a | b, width, orientation)
-  prove form(a, width, orientation) == orient(a, width, orientation)
-  prove form(b, width, orientation) == orient(b, width, orientation)
 }
 
 pub proof fn more_dots_make_later_forms(

@@ -16,11 +16,6 @@ pub proof fn distance_splits(a: u64, b: u64, mask: u64) {
     == ((a & mask) ^ (b & mask)).count_ones() + ((a ^ b) & ~mask).count_ones()
 }
 
-pub proof fn low_bits(shift: Int) {
-  require 0 <= shift < 64
-  claim every k in 0..64 { has_bit(u64.max_value() >> shift, k) == (k < 64 - shift) } by bits
-}
-
 // A mask that has a bit for each item that passes a test has as many ones as there are such items.
 pub proof fn ones_count_items<T: Exact>(mask: u64, items: [T], test: fn(T) -> Bool) {
   require items.size <= 64
