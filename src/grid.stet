@@ -20,6 +20,9 @@ pub const orientation_count = 8
 pub const row_stride = 8
 pub const max_cells = 36
 
+// Where the bottom row of a 6 by 6 grid starts. A smaller grid has no dots there.
+const bottom_row_shift = 5 * row_stride
+
 // Returns the grid that has a dot in every cell.
 pub fn all_cells(width: Width) -> Dots {
   claim every row in 0..8 {
@@ -39,6 +42,12 @@ pub fn has_dot(dots: Dots, row: Int, column: Int) -> Bool {
 
   (dots >> (row_stride * row + column)) & 1 == 1
 }
+
+// Returns the sixth row as a number, which is 0 for a smaller grid.
+pub inline fn bottom_row_of(dots: Dots) -> Int { Int(dots >> bottom_row_shift) }
+
+// Returns where the walk comes to a bottom row, which may be the one after the last.
+pub spec fn start_of(bottom_row: Int) -> Int { bottom_row << bottom_row_shift }
 
 // Counts the cells that have a dot in one grid and not in the other.
 pub inline fn distance(a: Dots, b: Dots) -> Int { (a ^ b).count_ones() }

@@ -1,11 +1,14 @@
 // Numbers the grids for the sieve, by choosing a bit of the number for each cell.
 part proofs/layout
 
-import ./grid { Dots, Forms, Width, all_cells, distance, fits, orientation_count }
+import ./grid { Dots, Forms, Width, all_cells, bottom_row_of, distance, fits, orientation_count }
 import ./proofs/words
 
 // The middle 4 by 4 cells of a 6 by 6 grid, and two above them.
 pub const middle_cells: Dots = 0x1e_1e1e_1e0c
+
+// In every layout of 6 by 6, the top five rows get this many of the lowest bits.
+pub const bits_above_bottom_row = 30
 
 // Cells keep their reading order, except that the middle cells may get the lowest bits.
 pub data Layout { width: Width, is_middle_first: Bool = false }

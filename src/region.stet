@@ -7,7 +7,7 @@ import parallel
 import cpu/simd512
 import ./faces { FaceSet, Spacing }
 import ./grid {
-  Dots, Forms, Width, distance, fits, is_face, is_near, orient, orientation_count, row_stride,
+  Dots, Forms, Width, bottom_row_of, distance, fits, is_face, is_near, orient, orientation_count,
   which_forms,
 }
 import ./layout {
@@ -18,8 +18,16 @@ import ./proofs/words
 import ./sieve { Centers, Effort, Radius, Sieve, block_size }
 
 // A region is the 6 by 6 grids that share a bottom row, or all the grids of a smaller size.
-const region_bits = 30
+const region_bits = layout.bits_above_bottom_row
 const region_size = 1 << region_bits
+const bottom_row_count = 1 << 6
+
+// A grid's forms are joined from those of its number's digits. The base is the bits in a word, so
+// that a word of the sieve's survivors shares all but the last digit.
+const digit_bits = 6
+const digit_base = 1 << digit_bits
+const digit_count = region_bits / digit_bits
+const digit_table_size = digit_count * digit_base
 
 const max_jobs = 32
 
@@ -37,27 +45,27 @@ pub type Region {
   layout: Layout,
   plan: Plan,
   centers: Centers,
-  // For each base-64 digit of a grid's number in the region, the forms of the dots that it stands
+  // For each digit of a grid's number in the region, the forms of the dots that it stands
   // for. The highest digit's include the bottom row.
   digit_forms: List<Forms>,
 }
   claim @layout.width == @width and @layout.is_middle_first == @is_interleaved
   claim 0 <= @bottom_row < region_count(@width) and @size == size_for(@width)
   claim @free == @layout.grid(block_size - 1)
-  claim @digit_forms.size == 5 * 64 and every i in 0..5 * 64 {
+  claim @digit_forms.size == digit_table_size and every i in 0..digit_table_size {
     are_forms_of(@digit_forms[i], @layout, digit_value(@bottom_row, i))
   }
   // The sieve's centers only rule out grids that are too close to a face.
   claim centers_are_fair(@centers, @layout, @bottom_row, @faces, @spacing)
 
 pub fn region_count(width: Width) -> Int {
-  if width == 6 { 64 } else { 1 }
+  if width == 6 { bottom_row_count } else { 1 }
 }
 
 fn size_for(width: Width) -> Int { 1 << min(width * width, region_bits) }
 
 pub spec fn Region.has(self, dots: Dots) -> Bool {
-  fits(dots, @width) and dots >> 40 == @bottom_row
+  fits(dots, @width) and bottom_row_of(dots) == @bottom_row
 }
 
 pub spec fn Region.is_for(self, set: FaceSet) -> Bool {
@@ -139,17 +147,21 @@ pub fn Region.new(set: FaceSet, bottom_row: Int) -> Region {
     layout,
     plan: plan_for(set.width, set.spacing),
     centers: Centers.new(),
-    digit_forms: List.filled_by(5 * 64, i => forms_for(layout, digit_value(bottom_row, i))),
+    digit_forms: List.filled_by(
+      digit_table_size,
+      i => forms_for(layout, digit_value(bottom_row, i)),
+    ),
   }
 }
 
-// Returns what digit `i % 64` stands for in place `i / 64` of a grid's number.
+// Returns what the digit at index `i` of `digit_forms` stands for in a grid's number.
 inline fn digit_value(bottom_row: Int, i: Int) -> u64 {
-  require 0 <= bottom_row < 64, 0 <= i < 5 * 64
+  require 0 <= bottom_row < bottom_row_count, 0 <= i < digit_table_size
   claim never panics
 
-  above = if i / 64 == 4 { bottom_row * region_size } else { 0 }
-  u64(above) + (u64(i % 64) <<% (6 * (i / 64)))
+  (place, digit) = (i / digit_base, i % digit_base)
+  above = if place == digit_count - 1 { bottom_row * region_size } else { 0 }
+  u64(above) + (u64(digit) <<% (digit_bits * place))
 }
 
 fn grid_for(layout: Layout, number: u64) -> Dots {
@@ -165,12 +177,18 @@ fn forms_for(layout: Layout, number: u64) -> Forms {
   grid.all_forms(grid_for(layout, number), layout.width)
 }
 
+// An interleaved region has to be sifted whole, and again if it yields too many faces. How many it
+// will yield is judged by the regions just before it, and it takes several, since some are skipped
+// whole. Neither number changes the faces, and nearby values ran about as fast when measured.
+const recent_regions = 4
+const max_recent_faces = 64
+
 // A block that varies only the middle cells has nearly all of its edges fixed, so it's more often
 // plain that its grids have been seen in another orientation. That pays late in the walk, when most
 // grids have been seen before and new faces are rare.
 fn is_worth_interleaving(set: FaceSet, bottom_row: Int) -> Bool {
-  bottom_row >= 4
-    and set.faces.count(face => Int(face[0] >> (5 * row_stride)) >= bottom_row - 4) <= 64
+  since = bottom_row - recent_regions
+  since >= 0 and set.faces.count(face => bottom_row_of(face[0]) >= since) <= max_recent_faces
 }
 
 // These were the quickest when measured. Any plan gives the same faces.
@@ -291,8 +309,8 @@ inline fn Region.forms(self, number: Int) -> Forms {
 
   var forms: Forms = [0; orientation_count]
   proof no_dots_have_no_forms(@layout)
-  for place in 0..5 {
-    digit = 64 * place + (number >> (6 * place)) % 64
+  for place in 0..digit_count {
+    digit = digit_base * place + (number >> (digit_bits * place)) % digit_base
     spec before = forms
     forms = joined(forms, @digit_forms[digit])
     proof next_digit(@bottom_row, number, place)

@@ -6,7 +6,7 @@
 part proofs/search, proofs/plotkin
 
 import ./faces { FaceSet, Spacing, is_keepable }
-import ./grid { Dots, Width, distance, fits, is_near, orient, row_stride }
+import ./grid { Dots, Width, bottom_row_of, distance, fits, is_near, orient, row_stride, start_of }
 import ./proofs/words
 import ./region {
   Region, Sifted, block_ends_in_region, block_of, is_pending, leads_to, region_count,
@@ -72,9 +72,9 @@ pub fn find_more(take given: FaceSet, count: Int) -> FaceSet {
 
 // Walks through one region, `ahead` blocks at a time, or until the set has enough faces.
 fn keep_from_region(edit set: FaceSet, bottom_row: Int, wanted: Int, edit ahead: BlockCount) {
-  proved require set.faces.size < wanted, wants_none_before(set, bottom_row << 40)
+  proved require set.faces.size < wanted, wants_none_before(set, start_of(bottom_row))
   claim grew_from(set, old set, wanted)
-  claim set.faces.size == wanted or wants_none_before(set, (bottom_row + 1) << 40)
+  claim set.faces.size == wanted or wants_none_before(set, start_of(bottom_row + 1))
 
   var region = Region.new(set, bottom_row), done = 0
   blocks = region.blocks()

@@ -25,10 +25,14 @@ pub spec fn Layout.place(self) -> Int {
 pub proof fn numbers_give_grids(layout: Layout, number: u64) {
   claim layout.dots(number) == layout.grid(number)
   claim fits(layout.grid(number), layout.width)
-  claim if layout.has(number) { layout.grid(number) >> 40 == number >> 30 }
+  claim if layout.has(number) {
+    bottom_row_of(layout.grid(number)) == number >> bits_above_bottom_row
+  }
 
   prove fits(layout.dots(number), layout.width) by bits
-  prove if layout.has(number) { layout.dots(number) >> 40 == number >> 30 } by bits
+  prove if layout.has(number) {
+    bottom_row_of(layout.dots(number)) == number >> bits_above_bottom_row
+  } by bits
 }
 
 pub proof fn every_grid_has_a_number(layout: Layout, dots: Dots) {

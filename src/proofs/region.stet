@@ -2,7 +2,7 @@
 part of region
 
 type Number = Int where 0 <= it < region_size
-type BottomRow = Int where 0 <= it < 64
+type BottomRow = Int where 0 <= it < bottom_row_count
 
 spec fn whole_number(bottom_row: BottomRow, number: Number) -> u64 {
   u64(bottom_row * region_size + number)
@@ -204,20 +204,22 @@ proof fn more_dots_come_later(fullest: Forms, layout: Layout, number: u64, last:
 // Joining the digits' forms
 
 spec fn low_digits(bottom_row: BottomRow, number: Number, places: Int) -> u64 {
-  require 0 <= places <= 5
+  require 0 <= places <= digit_count
 
-  if places == 5 {
+  if places == digit_count {
     whole_number(bottom_row, number)
   } else {
-    u64(number) & ((u64(1) <<% (6 * places)) - 1)
+    u64(number) & ((u64(1) <<% (digit_bits * places)) - 1)
   }
 }
 
 proof fn next_digit(bottom_row: BottomRow, number: Number, place: Int) {
-  require 0 <= place < 5
+  require 0 <= place < digit_count
   claim low_digits(bottom_row, number, place + 1)
-    == low_digits(bottom_row, number, place)
-      | digit_value(bottom_row, 64 * place + (number >> (6 * place)) % 64) by bits
+    == low_digits(bottom_row, number, place) | digit_value(
+      bottom_row,
+      digit_base * place + (number >> (digit_bits * place)) % digit_base,
+    ) by bits
 }
 
 proof fn no_dots_have_no_forms(layout: Layout) {
@@ -234,7 +236,7 @@ proof fn forms_join(both: Forms, first: Forms, second: Forms, layout: Layout, a:
 }
 
 proof fn last_digit(region: Region, first: Number, k: Size, forms: Forms, shared_forms: Forms) {
-  require first % 64 == 0, first < region.size, k < 64
+  require first % digit_base == 0, first < region.size, k < digit_base
   require are_forms_of(shared_forms, region.layout, whole_number(region.bottom_row, first))
   require every p in 0..8 { forms[p] == shared_forms[p] | region.digit_forms[k][p] }
   claim first + k < region.size
@@ -243,7 +245,7 @@ proof fn last_digit(region: Region, first: Number, k: Size, forms: Forms, shared
 
   spec whole = whole_number(region.bottom_row, first)
   prove digit_value(region.bottom_row, k) == k
-  prove if whole % 64 == 0 { whole | u64(k) == whole + k } by bits
+  prove if whole % digit_base == 0 { whole | u64(k) == whole + k } by bits
   forms_join(forms, shared_forms, region.digit_forms[k], region.layout, whole, u64(k))
   number_has_grid(region, first + k)
   grid.forms_make_a_face(forms, region.layout.grid(whole | u64(k)), region.layout.width)
@@ -421,7 +423,7 @@ proof fn checking_ends(region: Region, set: FaceSet, candidates: List<Dots>, sta
 
 pub proof fn block_ends_in_region(region: Region, dots: Dots) {
   require region.has(dots)
-  claim (block_of(dots, region.free) + region.free) >> 40 == region.bottom_row
+  claim bottom_row_of(block_of(dots, region.free) + region.free) == region.bottom_row
 
   numbers_give_grids(region.layout, block_size - 1)
 }

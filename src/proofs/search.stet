@@ -15,7 +15,7 @@ spec fn wants_none_before(set: FaceSet, end: Int) -> Bool {
 spec fn wants_only(set: FaceSet, region: Region, blocks: [Dots]) -> Bool {
   every dots: Dots {
     if set.wants(dots) {
-      dots >> 40 > region.bottom_row
+      bottom_row_of(dots) > region.bottom_row
         or (region.has(dots) and blocks.has(block_of(dots, region.free)))
     }
   }
@@ -179,7 +179,7 @@ proof fn first_forms_decide(set: FaceSet, end: Int, dots: Dots) {
 }
 
 proof fn wanted_grids_are_in_blocks(set: FaceSet, region: Region, blocks: [Dots]) {
-  require region.width == set.width, wants_none_before(set, region.bottom_row << 40)
+  require region.width == set.width, wants_none_before(set, start_of(region.bottom_row))
   require every dots: Dots {
     if region.has(dots) and grid.is_first_form(dots, region.width) {
       blocks.has(block_of(dots, region.free))
@@ -227,8 +227,9 @@ proof fn blocks_are_done(
 }
 
 proof fn walk_is_over(set: FaceSet) {
-  require wants_none_before(set, region_count(set.width) << 40)
+  require wants_none_before(set, start_of(region_count(set.width)))
   claim every dots: Dots { not is_keepable(dots, set.faces, set.width, set.spacing) } by {
-    first_forms_decide(set, region_count(set.width) << 40, dots)
+    first_forms_decide(set, start_of(region_count(set.width)), dots)
+    prove if fits(dots, set.width) { dots < start_of(region_count(set.width)) } by bits
   }
 }
