@@ -1,4 +1,5 @@
 import ./plain
+import ./samples { spread }
 
 fn dice_for(width: Width, spacing: Spacing, die_count: Count, faces_per_die: Count) -> Dice {
   Dice.new(width, spacing).with_more(:alike(die_count, faces_per_die))
@@ -73,7 +74,7 @@ test "given faces are taken as they are, or the first that's too close is named"
   var drawn = List<List<Dots>>(), earlier = List<(Side, Dots)>()
   for (number, starts_a_die) in numbers {
     if starts_a_die or drawn.is_empty() { drawn.push([]) }
-    dots = plain.numbered((number +% 1) *% 0x9e37_79b9_7f4a_7c15, width)
+    dots = plain.numbered(spread(number +% 1), width)
     side = Side { die: drawn.size - 1, face: drawn[drawn.size - 1].size }
     drawn[side.die].push(dots)
     rival = if plain.is_keepable(dots, [], width, spacing) {

@@ -1,4 +1,5 @@
 import ./plain { picture }
+import ./samples { spread }
 
 type SmallSpacing = Int where 1 <= it <= 12
 
@@ -26,8 +27,7 @@ test "it keeps what the plain version keeps, and all forms stay apart" (
 ) {
   var set = FaceSet.new(width, spacing), kept = List<u64>()
   for number in numbers {
-    // The factor spreads out small numbers, which would otherwise have too few dots to be kept.
-    dots = plain.numbered(number *% 0x9e37_79b9_7f4a_7c15, width)
+    dots = plain.numbered(spread(number), width)
     is_keepable = plain.is_keepable(dots, kept, width, spacing)
     expect set.offer(dots) == is_keepable
     if is_keepable { kept.append(plain.forms(dots, width)) }

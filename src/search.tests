@@ -1,4 +1,5 @@
 import ./plain
+import ./samples { spread }
 
 fn find_faces(width: Width, spacing: Spacing, wanted: Int) -> FaceSet {
   find_more(FaceSet.new(width, spacing), wanted)
@@ -62,7 +63,7 @@ test "a walk beside any given faces matches the plain one" (
   var given = FaceSet.new(width, spacing)
   for number in numbers.first_items(6) {
     // Faces with few dots are in the walk's way, and any of their forms may be the upright one.
-    dots = plain.numbered((number *% 0x9e37_79b9_7f4a_7c15) >> 54, width)
+    dots = plain.numbered(spread(number) >> 54, width)
     _ = given.offer(plain.forms(dots, width)[Int(number % 8)])
   }
 

@@ -1,13 +1,14 @@
 import ./dice { FaceName, TooClose }
 import ./hands { Count }
 import ./plain
+import ./samples { spread }
 
 const handmade = "grid 4 distance 4\n..../..../...#/##.. .#.#/.###/####/####\n"
 
 type Few = Int where 1 <= it <= 4
 
 test "a face is read as the plain version reads it" (number: u64, width: Width) {
-  dots = plain.numbered(number *% 0x9e37_79b9_7f4a_7c15, width)
+  dots = plain.numbered(spread(number), width)
   var text = ""
   add_face(edit text, dots, width)
   expect plain.picture(text.replace("#", "o")) == dots
