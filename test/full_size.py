@@ -1,21 +1,17 @@
 #!/usr/bin/env python3
 """Runs the built program at full size, and checks the rules on what it draws and reports."""
+import functools
 import hashlib
 import itertools
 import math
 import os
 import re
-import subprocess
 import xml.etree.ElementTree as xml
 
+import program
+
 SVG = "{http://www.w3.org/2000/svg}"
-
-
-def run(arguments, exit_code=0, **options):
-    command = [os.environ["PROGRAM"], *arguments.split()]
-    done = subprocess.run(command, capture_output=True, encoding="utf-8", timeout=50, **options)
-    assert done.returncode == exit_code, (arguments, done.returncode, done.stderr)
-    return done
+run = functools.partial(program.run, timeout=50)
 
 
 def printed_faces(output, width):

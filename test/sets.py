@@ -3,23 +3,10 @@
 import fcntl
 import os
 import random
-import subprocess
 
-PROGRAM = os.environ["PROGRAM"]
+from program import run, saved_dice, start, start_set
+
 rng = random.Random(1)
-
-
-def run(arguments, lines=()):
-    command = [PROGRAM, *arguments.split()]
-    done = subprocess.run(command, input="\n".join(lines), capture_output=True, encoding="utf-8", timeout=20)
-    assert done.returncode == 0 and done.stderr == "", (arguments, done.returncode, done.stderr)
-    return done.stdout.splitlines()
-
-
-def start_set(arguments):
-    if os.path.exists("set.txt"):
-        os.remove("set.txt")
-    run(f"{arguments} --save set.txt")
 
 
 def oriented(face, is_mirrored, turns):
@@ -36,10 +23,8 @@ def dirtied(face, count):
     return "".join(cells)
 
 
-def saved_dice():
-    with open("set.txt") as file:
-        heading, *dice = file.read().splitlines()
-    return heading, [die.split(" ") for die in dice]
+def answers_to(readings):
+    return run("--read set.txt", input="\n".join(readings)).stdout.splitlines()
 
 
 def check_set(width, distance, faces_per_die):
@@ -69,19 +54,19 @@ def check_set(width, distance, faces_per_die):
             f"die {die + 1} face {face + 1} mirrored {'yes' if is_mirrored else 'no'}"
             f" turn {90 * turns} wrong {wrong}"
         )
-    assert run("--read set.txt", readings) == answers
+    assert answers_to(readings) == answers
 
     # Only the dropped die's readings get another answer.
     run("--load set.txt --drop 1000 --save set.txt")
     assert saved_dice() == (heading, extended[:999] + [["dropped"]] + extended[1000:])
     answers = ["refused" if answer.startswith("die 1000 ") else answer for answer in answers]
-    assert "refused" in answers and run("--read set.txt", readings) == answers
+    assert "refused" in answers and answers_to(readings) == answers
 
 
 def check_drop_makes_room():
     start_set("--grid 6 --distance 14")
     _, five = saved_dice()
-    assert subprocess.run([PROGRAM, *"--load set.txt --add 12".split()], capture_output=True).returncode == 1
+    run("--load set.txt --add 12", exit_code=1)
     run("--load set.txt --drop 5 --add 12 --save set.txt")
     _, dice = saved_dice()
     assert dice[:4] == five[:4] and len(dice[4]) == 12
@@ -91,8 +76,7 @@ def check_answers_at_once():
     """A table waits for each answer before it sends another reading."""
     start_set("--add 1")
     _, [[face]] = saved_dice()
-    command = ["timeout", "20", PROGRAM, "--read", "set.txt"]
-    with subprocess.Popen(command, stdin=subprocess.PIPE, stdout=subprocess.PIPE, text=True) as tool:
+    with start("--read set.txt") as tool:
         for reading, answer in [("", "bad reading"), (face, "die 1 face 1 mirrored no turn 0 wrong 0")]:
             print(reading, file=tool.stdin, flush=True)
             assert tool.stdout.readline() == answer + "\n"
@@ -105,8 +89,7 @@ def check_full_output():
     before = saved_dice()
     with open("/dev/full", "w") as full:
         for change in ["--add 6", "--drop 1 --add 6"]:
-            command = [PROGRAM, *f"--load set.txt {change} --save set.txt".split()]
-            assert subprocess.run(command, stdout=full, stderr=subprocess.DEVNULL).returncode == 3
+            run(f"--load set.txt {change} --save set.txt", exit_code=3, stdout=full)
     assert saved_dice() == before
 
 
@@ -115,21 +98,21 @@ def check_save_to_streams():
     start_set("--add 1")
     with open("set.txt") as file:
         saved = file.read()
-    command = [PROGRAM, *"--add 1 --throws 0 --save".split()]
-    printed = subprocess.check_output([*command, "/dev/null"], text=True)
-    assert subprocess.check_output([*command, "/dev/stdout"], text=True) == printed + saved
+    save = "--add 1 --throws 0 --save"
+    printed = run(f"{save} /dev/null").stdout
+    assert run(f"{save} /dev/stdout").stdout == printed + saved
 
     os.symlink("/dev/stdout", "output")
     for name in ["/dev/stdout", "/dev/stderr", "/dev/fd/1", "/proc/self/fd/1", "output"]:
         with open("log.txt", "w+") as log:
             print("earlier", file=log, flush=True)
-            subprocess.run([*command, name], stdout=log, stderr=log, check=True)
+            run(f"{save} {name}", stdout=log, stderr=log)
             log.seek(0)
             assert log.read() == "earlier\n" + printed + saved, name
 
     os.mkfifo("pipe")
     with open(os.open("pipe", os.O_RDONLY | os.O_NONBLOCK)) as pipe:
-        subprocess.check_output([*command, "pipe"])
+        run(f"{save} pipe")
         assert pipe.read() == saved
 
 

@@ -1,13 +1,11 @@
 #!/usr/bin/env python3
 """Checks that sifting several million grids and reading 100,000 throws takes only seconds."""
-import os
-import subprocess
+from program import run
 
 
 def check_walk(width, distance, face_count, walked):
     arguments = f"--grid {width} --distance {distance} --dice 1 --faces {face_count}"
-    command = [os.environ["PROGRAM"], *arguments.split()]
-    output = subprocess.run(command, stdout=subprocess.PIPE, check=True, timeout=50).stdout
+    output = run(arguments, timeout=50, encoding=None).stdout  # It's too long to be worth decoding.
     assert f"Walked {walked:,} of".encode() in output, arguments
     assert b"\n100,000 throws" in output, arguments
 
