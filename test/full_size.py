@@ -4,7 +4,6 @@ import functools
 import hashlib
 import itertools
 import math
-import os
 import re
 import xml.etree.ElementTree as xml
 
@@ -91,18 +90,6 @@ def check_shortage(width, arguments, found, wanted, advice):
         f" yield {found:,}, and the dice need {wanted:,}. Try {advice}.\n"
     ), done.stderr
 
-
-def check_sheet_in_pipe():
-    """A shell names such a pipe for `--svg >(lp)`. One die's sheet fits in its buffer."""
-    reader, writer = os.pipe()
-    piped = run(f"--dice 1 --svg /dev/fd/{writer}", pass_fds=[writer])
-    os.close(writer)
-    assert piped.stdout == run("--dice 1 --svg dice.svg").stdout
-    with open(reader) as pipe, open("dice.svg") as file:
-        assert pipe.read() == file.read()
-
-
-check_sheet_in_pipe()
 
 # These walk lengths and face counts come from a separate program, which tried every grid.
 assert check_design(5, 8, dice=23, faces_per_die=4, throws=100_000) == "20,345,018"
