@@ -102,6 +102,8 @@ fn Dice.with_die(take self, drawn: [List<Dots>], at: Size) -> Dice {
   hands.add_die(faces.size)
   for face, dots in faces {
     invariant set.extends(earlier.set) and set.faces.size == earlier.set.faces.size + face
+
+    // The die's faces so far are in the set as they were drawn.
     invariant every done in 0..face { set.faces[earlier.set.faces.size + done][0] == faces[done] }
 
     name = FaceName { die_number: at + 1, face_number: face + 1 }

@@ -218,9 +218,8 @@ pub proof fn forms_are_alike(set: FaceSet, dots: Dots, p: grid.Orientation) {
     distance(face[p], orient(face[p], set.width, q)) >= set.spacing
   } by {
     grid.forms_are_closed(face, p, q, set.width)
-    prove grid.combined(p, q) != p by { cases p, q }
+    prove grid.combined(p, q) != p
   }
 
   unfold is_unlike_own_forms(face[p], set.width, set.spacing)
-  prove is_keepable(face[p], set.faces, set.width, set.spacing)
 }

@@ -90,6 +90,7 @@ fn Hands.deal_round(edit self, dice: [Size]) {
   }
 
   for done, die in dice {
+    // Only the dice so far have grown, each by one face.
     invariant @places.size == (old @places).size and every other, hand in old @places {
       if dice[..done].has(other) {
         @places[other].size == hand.size + 1

@@ -73,6 +73,7 @@ proof fn outcome_goes_by_nearness(throw: Throw, dice: Dice) {
         == dice.set.faces[dice.place(throw.landing)][p]
     }
 
+    // If a form of the thrown face is near, that form is the reading.
     prove every p in 0..8 {
       if distance(throw.seen, dice.set.faces[dice.place(throw.landing)][p]) <= radius {
         throw.reading == Landing { ..throw.landing, orientation: p }
