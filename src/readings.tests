@@ -1,7 +1,7 @@
 // Runs the program with --read.
 import server/scenarios { CommandResult, becomes_true, run_command, start_command, write_file }
 import ./main { with_tool }
-import ./scenes { five_dice_file }
+import ./scenes { five_dice_file, labels }
 
 const answers = """
   die 1 face 1 mirrored no turn 0 wrong 0
@@ -48,5 +48,15 @@ test "each line is answered before the next is sent" with scenarios {
     tool.close_output()
     tool.type_text("\n")
     expect tool.wait_for_exit(1s) == 3
+  })
+}
+
+test "the example in README.md runs as shown" with scenarios {
+  with_tool(() => {
+    expect run_command("--dice 2 --save set.txt --svg dice.svg").exit_code == 0
+    expect run_command("--read set.txt", input: "..###/##.../...../...../....#\n")
+      == CommandResult { stdout: "die 1 face 1 mirrored no turn 0 wrong 1\n" }
+    expect run_command("--load set.txt --add 4,20 --save set.txt").exit_code == 0
+    expect labels(run_command("--load set.txt --drop 2 --save set.txt").stdout) == [1, 3, 4]
   })
 }
